@@ -1,0 +1,16 @@
+# Notes
+
+## Open questions
+- **Is there an amber?** SPEC.md names none, so a signal is either green or not. Where the signals show amber, the planner has to add it to the all-red.
+- **Do the controllers take tenths of a second?** We assume so. Offsets that are rounded to whole seconds no longer give the printed bands.
+- **What is "widest" when the two directions compete?** We take the largest total of the two widths, shared as evenly as the greens allow. Neither direction can be given priority.
+- **What if an all-red is too short to drive through its lane?** We refuse the road and say how long it has to be, and don't lengthen it unasked.
+- **Can a queue reach back into a single lane?** SPEC.md gives no traffic volumes, so we assume that cars leave a lane at its stated speed, and that the road between two sites holds any queue.
+
+## Rules that must always hold
+1. Opposing traffic is never given the same single lane at once.
+2. No all-red is shorter than I asked for, and every green is as long as I asked for.
+3. A car at the stated speed, anywhere inside a reported band, meets only green.
+4. No other safe offsets give a wider two-way band.
+5. I'm told that there's no two-way band when there is none, and only then.
+6. The offsets, the chart and the pinching signals that I'm shown all describe the same plan.
