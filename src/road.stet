@@ -1,0 +1,93 @@
+// The road as the planner describes it: sites with signals, and the stretches between them.
+//
+// Every number is a count of tenths: of a second, of a meter, or of a unit of speed.
+
+// The upper limit, a million whole units, is only there to keep products within 64 bits.
+pub type Tenths = Int where 1 <= it <= 10_000_000
+
+// Outbound traffic meets the sites in the order that they're listed.
+pub type Direction = outbound | inbound
+
+pub data Both<T> { outbound: T, inbound: T }
+
+pub fn Both.get(self, direction: Direction) -> read T {
+  match direction {
+    :outbound => @outbound
+    :inbound => @inbound
+  }
+}
+
+pub table SpeedUnit   | symbol: Str | millimeters_per_hour: Int {
+  kilometers_per_hour | "km/h"      | 1_000_000
+  miles_per_hour      | "mph"       | 1_609_344
+}
+
+pub data Stretch { length: Tenths, speed: Both<Tenths>, unit: SpeedUnit }
+
+// An exact time, in tenths of a second.
+pub data Fraction { numerator: Int, denominator: Int } where numerator > 0 and denominator > 0
+
+const tenths_per_hour = 36_000
+const millimeters_per_meter = 1000
+
+pub fn Stretch.driving_time(self, direction: Direction) -> Fraction {
+  Fraction {
+    numerator: @length * millimeters_per_meter * tenths_per_hour,
+    denominator: @speed.get(direction) * @unit.millimeters_per_hour,
+  }
+}
+
+// Returns the driving time, rounded up to a tenth of a second.
+pub fn Stretch.time_to_clear(self, direction: Direction) -> Int {
+  time = @driving_time(direction)
+  time.numerator.ceil_div(time.denominator)
+}
+
+// A single-lane section. Each all-red is the least that may follow that direction's green.
+pub data Lane { stretch: Stretch, all_red: Both<Tenths> }
+
+// A place with one signal for each direction. With a lane, they stand at its two ends and take
+// turns. Without one, they stand side by side and turn green together.
+pub data Site { name: Text, green: Both<Tenths>, lane: Lane? = none }
+
+// The reasons why no offsets could make a site work.
+pub type Unworkable =
+  | never_red
+  | all_red_too_short(direction: Direction, needed: Int)
+  | cycle_too_short(needed: Int)
+
+pub fn Site.is_workable(self, cycle: Tenths) -> Bool { @obstacle(cycle) is none }
+
+fn Site.obstacle(self, cycle: Tenths) -> Unworkable? {
+  lane = @lane else {
+    return if max(@green.outbound, @green.inbound) < cycle { none } else { :never_red }
+  }
+
+  for direction in Direction.all {
+    needed = lane.stretch.time_to_clear(direction)
+    if lane.all_red.get(direction) < needed { return :all_red_too_short(direction, needed) }
+  }
+
+  turns = @green.outbound + lane.all_red.outbound + @green.inbound + lane.all_red.inbound
+  if turns > cycle { :cycle_too_short(turns) } else { none }
+}
+
+// `links[i]` is the two-way stretch between `sites[i]` and `sites[i + 1]`, so lanes can't overlap.
+pub type Road {
+  pub readonly cycle: Tenths,
+  pub readonly sites: List<Site>,
+  pub readonly links: List<Stretch>,
+}
+  claim @sites.size == @links.size + 1
+  claim every site in @sites { site.is_workable(@cycle) }
+
+pub fn Road.new(cycle: Tenths, take first: Site) -> Road {
+  if first.obstacle(cycle) is some(obstacle) { fail obstacle }
+  Road { cycle, sites: [first], links: [] }
+}
+
+pub fn Road.extend(edit self, link: Stretch, take site: Site) {
+  if site.obstacle(@cycle) is some(obstacle) { fail obstacle }
+  @links.push(link)
+  @sites.push(site)
+}
