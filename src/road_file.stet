@@ -1,0 +1,157 @@
+// Reads the planner's description of a road. README.md gives the format.
+import unicode
+import ./numbers
+import ./road { Both, Lane, Road, Site, SpeedUnit, Stretch, Tenths, Unworkable }
+
+// `line` is none if the mistake is something that the whole file lacks.
+pub data Mistake { line: Int?, message: Text }
+
+type BadLine { message: Text }
+
+// What the lines so far have said. `link` is a road that doesn't lead to a site yet.
+type Reader {
+  cycle: Tenths? = none,
+  road: Road? = none,
+  link: Stretch? = none,
+  names: Set<Text> = Set(),
+}
+
+pub fn parse(text: Str) -> Road {
+  var reader = Reader {}
+  for index, line in text.trim_prefix("\u{feff}").lines() {
+    content = line.cut('#').0.trim()
+    if content.is_empty() { continue }
+    reader.read_line(content) catch BadLine { message } {
+      fail Mistake { line: index + 1, message }
+    }
+  }
+
+  if reader.link is not none {
+    fail Mistake { line: none, message: "the last road doesn't lead to a signal or a single-lane" }
+  }
+
+  reader.road else fail Mistake { line: none, message: "there's no signal or single-lane" }
+}
+
+fn Reader.read_line(edit self, line: Str) {
+  (heading, details) = line.cut(':')
+  keyword = heading.words().first() else ""
+  name = unicode.trim(heading.trim_prefix(keyword))
+  match keyword {
+    "cycle" if name.is_empty() => @set_cycle(details else "")
+    "road" => @add_link(Fields.parse(details else "", ["length", "speed"]).stretch())
+    "signal" => {
+      fields = Fields.parse(details else "", ["green"])
+      @add_site(Site { name, green: fields.times("green") })
+    }
+    "single-lane" => {
+      fields = Fields.parse(details else "", ["length", "speed", "green", "all-red"])
+      lane = Lane { stretch: fields.stretch(), all_red: fields.times("all-red") }
+      @add_site(Site { name, green: fields.times("green"), lane })
+    }
+    else => fail BadLine { message: "expected cycle:, road:, signal NAME: or single-lane NAME:" }
+  }
+}
+
+fn Reader.set_cycle(edit self, text: Str) {
+  if @cycle is not none { fail BadLine { message: "the cycle is given twice" } }
+  @cycle = parse_number("cycle", without_unit("cycle", text, "s"))
+}
+
+fn Reader.add_link(edit self, link: Stretch) {
+  if @road is none or @link is not none {
+    fail BadLine { message: "a road has to follow a signal or a single-lane" }
+  }
+
+  @link = link
+}
+
+fn Reader.add_site(edit self, site: Site) {
+  cycle = @cycle else fail BadLine { message: "the cycle has to come first, as in cycle: 80 s" }
+  if site.name.is_empty() { fail BadLine { message: "expected a name before the colon" } }
+  if site.name.chars.any(c => c.is_unsafe_to_print()) {
+    fail BadLine { message: "a name can't hold a tab or another control character" }
+  }
+
+  if @names.has(site.name) {
+    fail BadLine { message: "the name {site.name} is used twice" }
+  }
+
+  @names.add(site.name)
+
+  {
+    if edit @road is some(so_far) {
+      link = @link.take() else fail BadLine { message: "expected a road before {site.name}" }
+      so_far.extend(link, site)
+    } else {
+      @road = Road(cycle, site)
+    }
+  } catch Unworkable(obstacle) {
+    fail BadLine { message: explain(obstacle, site.name) }
+  }
+}
+
+fn explain(obstacle: Unworkable, name: Str) -> Text {
+  match obstacle {
+    :never_red => "the green at {name} has to be shorter than the cycle"
+    :all_red_too_short(direction, needed) =>
+      "the {direction.name} all-red at {name} has to be at least {numbers.short(needed)} s, "
+        + "or the last car is still in the lane"
+    :cycle_too_short(needed) =>
+      "the greens and all-reds at {name} need a cycle of at least {numbers.short(needed)} s"
+  }
+}
+
+// The part of a line after its colon, such as "length 420 m, speed 50 km/h".
+type Fields { values: Map<Text, Text> }
+
+fn Fields.parse(text: Str, keys: [Str]) -> Fields {
+  var values = Map<Text, Text>()
+  for part in text.split(',') {
+    field = part.trim()
+    key = field.words().first() else ""
+    if not keys.has(key) {
+      fail BadLine { message: "after a colon, and between commas, expected: {keys.join(", ")}" }
+    }
+
+    if values.has(key) { fail BadLine { message: "{key} is given twice" } }
+    values[key] = field.trim_prefix(key)
+  }
+
+  Fields { values }
+}
+
+fn Fields.value(self, key: Str) -> Str {
+  @values.get(key) else fail BadLine { message: "{key} is missing" }
+}
+
+fn Fields.times(self, key: Str) -> Both<Tenths> {
+  parse_pair(key, without_unit(key, @value(key), "s"))
+}
+
+fn Fields.stretch(self) -> Stretch {
+  length = parse_number("length", without_unit("length", @value("length"), "m"))
+  for unit in SpeedUnit.all {
+    if @value("speed").strip_suffix(unit.symbol) is some(speed) {
+      return Stretch { length, speed: parse_pair("speed", speed), unit }
+    }
+  }
+
+  fail BadLine { message: "speed has to end with its unit, km/h or mph" }
+}
+
+fn without_unit(key: Str, text: Str, unit: Str) -> Text {
+  text.strip_suffix(unit) else fail BadLine { message: "{key} has to end with its unit, {unit}" }
+}
+
+// Reads "24/20", which is outbound and then inbound, or "24" for both.
+fn parse_pair(key: Str, text: Str) -> Both<Tenths> {
+  (first, second) = text.cut('/')
+  Both { outbound: parse_number(key, first), inbound: parse_number(key, second else first) }
+}
+
+fn parse_number(key: Str, text: Str) -> Tenths {
+  numbers.parse(text.trim()) else fail BadLine {
+    message: "{key} has to be a number from 0.1 to 1000000, with at most one decimal place",
+  }
+}
