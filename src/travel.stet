@@ -1,0 +1,147 @@
+// Works out when a car at the stated speeds reaches each signal.
+//
+// Driving times are added as exact fractions, so that rounding can't build up along the road.
+import big { Nat }
+import ./road { Both, Direction, Fraction, Road, Site }
+
+// The time from the first signal that a car meets to a later one, in tenths of a second, rounded
+// down and rounded up.
+pub data Arrival { earliest: Int, latest: Int }
+  where 0 <= earliest <= latest, latest - earliest <= 1
+
+// A time in tenths of a second, with no limit on its precision.
+pub spec data ExactTime { numerator: Int, denominator: Int }
+
+spec fn plus(time: ExactTime, more: Fraction) -> ExactTime {
+  ExactTime {
+    numerator: time.numerator * more.denominator + more.numerator * time.denominator,
+    denominator: time.denominator * more.denominator,
+  }
+}
+
+spec fn through(time: ExactTime, site: Site, direction: Direction) -> ExactTime {
+  if site.lane is some(lane) { plus(time, lane.stretch.driving_time(direction)) } else { time }
+}
+
+// The time to drive from the first outbound signal to the one at site `at`.
+spec fn outbound_time(road: Road, at: Int) -> ExactTime {
+  claim result.numerator >= 0 and result.denominator > 0
+
+  if not (0 < at < road.sites.size) { return ExactTime { numerator: 0, denominator: 1 } }
+  leaving = through(outbound_time(road, at - 1), road.sites[at - 1], :outbound)
+  plus(leaving, road.links[at - 1].driving_time(:outbound))
+}
+
+// The time to drive from the first inbound signal, at the last site, to the one at site `at`.
+spec fn inbound_time(road: Road, at: Int) -> ExactTime {
+  claim result.numerator >= 0 and result.denominator > 0
+  decreases road.sites.size - at
+
+  if not (0 <= at < road.sites.size - 1) { return ExactTime { numerator: 0, denominator: 1 } }
+  leaving = through(inbound_time(road, at + 1), road.sites[at + 1], :inbound)
+  plus(leaving, road.links[at].driving_time(:inbound))
+}
+
+pub spec fn exact_time(road: Road, at: Int, direction: Direction) -> ExactTime {
+  match direction {
+    :outbound => outbound_time(road, at)
+    :inbound => inbound_time(road, at)
+  }
+}
+
+pub spec fn rounded_down(time: ExactTime) -> Int {
+  if time.denominator > 0 { time.numerator / time.denominator } else { 0 }
+}
+
+pub spec fn rounded_up(time: ExactTime) -> Int {
+  is_whole = time.denominator > 0 and time.numerator % time.denominator == 0
+  if is_whole { rounded_down(time) } else { rounded_down(time) + 1 }
+}
+
+pub spec fn is_rounding_of(arrival: Arrival, time: ExactTime) -> Bool {
+  arrival.earliest == rounded_down(time) and arrival.latest == rounded_up(time)
+}
+
+// The denominator is the product of the speeds so far, which soon outgrows an Int.
+type Stopwatch { numerator: Nat, denominator: Nat }
+
+spec fn reading(watch: Stopwatch) -> ExactTime {
+  ExactTime { numerator: watch.numerator.value(), denominator: watch.denominator.value() }
+}
+
+fn Stopwatch.new() -> Stopwatch {
+  Stopwatch { numerator: Nat.zero(), denominator: Nat.from_u64(1) }
+}
+
+fn Stopwatch.add(edit self, time: Fraction) {
+  claim reading(self) == plus(reading(old self), time)
+
+  numerator = Nat.from_u64(u64(time.numerator))
+  denominator = Nat.from_u64(u64(time.denominator))
+  @numerator = @numerator.mul(denominator).add(numerator.mul(@denominator))
+  @denominator = @denominator.mul(denominator)
+}
+
+fn Stopwatch.drive_through(edit self, site: Site, direction: Direction) {
+  if site.lane is some(lane) { @add(lane.stretch.driving_time(direction)) }
+}
+
+fn Stopwatch.arrival(self) -> Arrival {
+  claim is_rounding_of(result, reading(self))
+
+  division = @numerator.div_rem(@denominator) else panic("no speed is zero")
+  earliest = Int(division.quotient.to_u64() else panic("no road takes billions of years to drive"))
+  Arrival { earliest, latest: if division.remainder.is_zero() { earliest } else { earliest + 1 } }
+}
+
+fn outbound_arrivals(road: Road) -> List<Arrival> {
+  claim result.size == road.sites.size
+  claim every at, arrival in result { is_rounding_of(arrival, outbound_time(road, at)) }
+
+  var watch = Stopwatch()
+  var found: List<Arrival> = [watch.arrival()]
+  for at, link in road.links {
+    invariant found.size == at + 1 and reading(watch) == outbound_time(road, at)
+    invariant every done, arrival in found { is_rounding_of(arrival, outbound_time(road, done)) }
+
+    watch.drive_through(road.sites[at], :outbound)
+    watch.add(link.driving_time(:outbound))
+    found.push(watch.arrival())
+  }
+
+  found
+}
+
+fn inbound_arrivals(road: Road) -> List<Arrival> {
+  claim result.size == road.sites.size
+  claim every at, arrival in result { is_rounding_of(arrival, inbound_time(road, at)) }
+
+  var watch = Stopwatch()
+  var found = List.filled(road.sites.size, watch.arrival())
+  for at, link in reverse road.links {
+    invariant found.size == road.sites.size and reading(watch) == inbound_time(road, at)
+    invariant every done in at..found.size { is_rounding_of(found[done], inbound_time(road, done)) }
+
+    watch.drive_through(road.sites[at + 1], :inbound)
+    watch.add(link.driving_time(:inbound))
+    found[at] = watch.arrival()
+  }
+
+  found
+}
+
+pub spec fn are_arrivals(road: Road, found: [Both<Arrival>]) -> Bool {
+  found.size == road.sites.size and every at, arrival in found {
+    is_rounding_of(arrival.outbound, exact_time(road, at, :outbound))
+      and is_rounding_of(arrival.inbound, exact_time(road, at, :inbound))
+  }
+}
+
+// Returns the arrivals at each site's two signals.
+pub fn arrivals(road: Road) -> List<Both<Arrival>> {
+  claim are_arrivals(road, result)
+
+  outbound = outbound_arrivals(road)
+  inbound = inbound_arrivals(road)
+  List.filled_by(road.sites.size, at => Both { outbound: outbound[at], inbound: inbound[at] })
+}
