@@ -9,6 +9,8 @@ import ./road { Both, Direction, Fraction, Road, Site }
 pub data Arrival { earliest: Int, latest: Int }
   where 0 <= earliest <= latest, latest - earliest <= 1
 
+pub fn Arrival.uncertainty(self) -> Int { @latest - @earliest }
+
 // A time in tenths of a second, with no limit on its precision.
 pub spec data ExactTime { numerator: Int, denominator: Int }
 

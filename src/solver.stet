@@ -1,0 +1,140 @@
+// Chooses the offsets that give the widest two-way band.
+//
+// The sites affect each other only through the bands, so the search is over one number, the
+// *phase*: the time from the start of the outbound band to the end of the inbound one. At a site,
+// three times can be traded against each other:
+//
+//   - the green that's left before the outbound band arrives,
+//   - the green that's left after the inbound band has gone, and
+//   - in a single lane, the extra all-red that follows the inbound green.
+//
+// Going once around the cycle shows that they add up to `ideal_phase - phase`, modulo the cycle.
+// That sum, the site's *loss*, comes out of the room that it has for the two bands together. The
+// best phase makes some site's loss zero, so only one phase per site has to be tried.
+import ./plans { Band, Plan }
+import ./road { Both, Direction, Road, Site, Tenths }
+import ./travel { Arrival }
+
+// What one site allows. Its *lag* is the time from the start of its outbound green to the start of
+// its inbound green.
+data Gate {
+  arrival: Both<Int>,  // rounded down
+  usable: Both<Int>,   // the green, less a tenth if the arrival falls between two tenths
+  longest_lag: Int,
+  spare: Int,  // how much shorter the lag may be
+}
+
+fn Gate.new(site: Site, arrival: Both<Arrival>, cycle: Tenths) -> Gate {
+  var longest_lag = 0, shortest_lag = 0
+  if site.lane is some(lane) {
+    shortest_lag = site.green.outbound + lane.all_red.outbound
+    longest_lag = cycle - site.green.inbound - lane.all_red.inbound
+  }
+
+  Gate {
+    arrival: Both { outbound: arrival.outbound.earliest, inbound: arrival.inbound.earliest },
+    usable: Both {
+      outbound: site.green.outbound - arrival.outbound.uncertainty(),
+      inbound: site.green.inbound - arrival.inbound.uncertainty(),
+    },
+    longest_lag,
+    spare: longest_lag - shortest_lag,
+  }
+}
+
+fn Gate.room(self) -> Int { @usable.outbound + @usable.inbound + @spare }
+
+fn Gate.ideal_phase(self) -> Int {
+  @arrival.outbound + @longest_lag + @usable.inbound - @arrival.inbound
+}
+
+fn Gate.loss(self, phase: Int, cycle: Tenths) -> Int { (@ideal_phase() - phase).floor_mod(cycle) }
+
+// Returns the largest total of the two widths that every gate has room for at this phase.
+fn capacity(gates: [Gate], phase: Int, cycle: Tenths) -> Int {
+  var least = gates[0].room()
+  for gate in gates { least = min(least, gate.room() - gate.loss(phase, cycle)) }
+  least
+}
+
+fn best_phase(gates: [Gate], cycle: Tenths) -> Int {
+  best =
+    gates.max_by(gate => capacity(gates, gate.ideal_phase(), cycle)) else panic("a road has a site")
+  best.ideal_phase()
+}
+
+fn narrowest_green(gates: [Gate], direction: Direction) -> Int {
+  var least = gates[0].usable.get(direction)
+  for gate in gates { least = min(least, gate.usable.get(direction)) }
+  least
+}
+
+// Shares out as much of `available` as the limits allow, as evenly as they allow.
+fn share(available: Int, limit: Both<Int>) -> Both<Int> {
+  total = min(available, limit.outbound + limit.inbound)
+  outbound = (total - total / 2).clamp(total - limit.inbound, limit.outbound)
+  Both { outbound, inbound: total - outbound }
+}
+
+// `lead` is the time from the start of a site's outbound green to the band's arrival.
+data Setting { lead: Int, lag: Int }
+
+// Spreads the loss so that each band is as near to the middle of its green as it can be. A band
+// then touches the edge of a green only where it has no room to move.
+fn Gate.setting(self, phase: Int, widths: Both<Int>, cycle: Tenths) -> Setting {
+  outbound_play = @usable.outbound - widths.outbound
+  inbound_play = @usable.inbound - widths.inbound
+  play = outbound_play + inbound_play
+
+  // Long greens may also fit a whole cycle further on, and nearer to the middle.
+  var loss = @loss(phase, cycle)
+  if 2 * loss + cycle < play + @spare { loss += cycle }
+
+  in_all_red = (loss - play / 2).clamp(0, @spare)
+  in_greens = loss - in_all_red
+  lead = (max(0, in_greens - inbound_play) + min(outbound_play, in_greens)) / 2
+  Setting { lead, lag: @longest_lag - in_all_red }
+}
+
+fn Gate.offsets(self, setting: Setting, outbound_start: Int, cycle: Tenths) -> Both<Int> {
+  outbound = (outbound_start + @arrival.outbound - setting.lead).floor_mod(cycle)
+  Both { outbound, inbound: (outbound + setting.lag).floor_mod(cycle) }
+}
+
+// Starts the clock when the first outbound signal turns green.
+fn lay_out(gates: [Gate], phase: Int, widths: Both<Int>, cycle: Tenths) -> Plan {
+  outbound_start = gates[0].setting(phase, widths, cycle).lead
+  inbound_start = (outbound_start + phase - widths.inbound).floor_mod(cycle)
+  Plan {
+    offsets: gates.map(
+      gate => gate.offsets(gate.setting(phase, widths, cycle), outbound_start, cycle)
+    ),
+    bands: Both {
+      outbound: Band { start: outbound_start, width: widths.outbound },
+      inbound: Band { start: inbound_start, width: widths.inbound },
+    },
+  }
+}
+
+fn gates_of(road: Road) -> List<Gate> {
+  arrivals = travel.arrivals(road)
+  List.filled_by(road.sites.size, at => Gate(road.sites[at], arrivals[at], road.cycle))
+}
+
+// Returns none if there's no two-way band.
+pub fn solve(road: Road) -> Plan? {
+  gates = gates_of(road)
+  phase = best_phase(gates, road.cycle)
+  available = capacity(gates, phase, road.cycle)
+  limit = Both {
+    outbound: narrowest_green(gates, :outbound),
+    inbound: narrowest_green(gates, :inbound),
+  }
+
+  widths = share(available, limit)
+  if widths.outbound < 1 or widths.inbound < 1 { return none }
+
+  // If short greens leave some of the capacity unused, a range of phases works. Take its middle.
+  unused = available - widths.outbound - widths.inbound
+  lay_out(gates, phase - unused / 2, widths, road.cycle)
+}
