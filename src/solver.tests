@@ -1,3 +1,4 @@
+import ./model { TinyRoad }
 import ./road_file
 
 fn solved(text: Str) -> Plan {
@@ -52,4 +53,32 @@ test "a lane's spare time goes to whichever all-red helps the band" {
   // The inbound band is back at A 35 s after the outbound one left, so A holds its inbound green.
   expect widths(plan) == (200, 200)
   expect plan.offsets == [Both { outbound: 0, inbound: 350 }, Both { outbound: 200, inbound: 200 }]
+}
+
+fn expect_matches_model(tiny: TinyRoad) {
+  possible = tiny.two_way_widths()
+  plan = solve(road_file.parse(tiny.file())) else {
+    expect possible.is_empty()
+    return
+  }
+
+  (outbound, inbound) = widths(plan)
+  expect possible.map(((a, b)) => a + b).max() == outbound + inbound
+  expect possible.map(((a, b)) => min(a, b)).max() == min(outbound, inbound)
+  expect plan.offsets[0].outbound == 0
+
+  for at, stop in tiny.stops() {
+    offsets = [plan.offsets[at].outbound, plan.offsets[at].inbound]
+    expect stop.allows(offsets, tiny.cycle())
+    for side, band in [plan.bands.outbound, plan.bands.inbound] {
+      passing = tiny.passing(at, side, offsets[side])
+      for time in band.start..band.start + band.width {
+        expect ((passing >> (time % tiny.cycle())) & 1) == 1
+      }
+    }
+  }
+}
+
+test "the plan is safe, and no offsets on a tiny road do better" (tiny: TinyRoad) {
+  expect_matches_model(tiny)
 }
