@@ -8,6 +8,11 @@ pub type Tenths = Int where 1 <= it <= 10_000_000
 // Outbound traffic meets the sites in the order that they're listed.
 pub type Direction = outbound | inbound
 
+pub table Direction.opposite(self) -> Direction {
+  :outbound => :inbound
+  :inbound  => :outbound
+}
+
 pub data Both<T> { outbound: T, inbound: T }
 
 pub fn Both.get(self, direction: Direction) -> read T {
@@ -90,4 +95,25 @@ pub fn Road.extend(edit self, link: Stretch, take site: Site) {
   if site.obstacle(@cycle) is some(obstacle) { fail obstacle }
   @links.push(link)
   @sites.push(site)
+}
+
+// Returns the site whose signal this direction's traffic meets first.
+pub fn Road.first_site(self, direction: Direction) -> read Site {
+  match direction {
+    :outbound => @sites[0]
+    :inbound => @sites[@sites.size - 1]
+  }
+}
+
+// Returns each signal's distance from the first outbound one.
+pub fn Road.positions(self) -> List<Both<Int>> {
+  var found = List<Both<Int>>(), distance = 0
+  for at, site in @sites {
+    if at > 0 { distance += @links[at - 1].length }
+    near_end = distance
+    if site.lane is some(lane) { distance += lane.stretch.length }
+    found.push(Both { outbound: near_end, inbound: distance })
+  }
+
+  found
 }

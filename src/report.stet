@@ -1,0 +1,59 @@
+// Writes a plan out for the planner.
+import unicode
+import ./numbers { fixed, short }
+import ./plans { Plan }
+import ./road { Direction, Road }
+
+pub const no_band = """
+  No two-way band: no safe offsets let cars through in both directions without stopping.
+  Try another cycle, longer greens or other speeds.
+
+  """
+
+pub fn describe(road: Road, plan: Plan) -> Text {
+  sections = [
+    "Cycle: {short(road.cycle)} s. Times are in seconds on the clock that the signals share.\n",
+    offset_table(road, plan),
+    band_summary(road, plan, :outbound),
+    band_summary(road, plan, :inbound),
+  ]
+
+  sections.join("\n")
+}
+
+fn offset_table(road: Road, plan: Plan) -> Text {
+  var rows: List<List<Text>> = [
+    ["Signal", "Traffic", "At (m)", "Offset", "Green", "Green ends", "Then all-red"],
+  ]
+  positions = road.positions()
+  for at, site in road.sites {
+    for direction in Direction.all {
+      offset = plan.offsets[at].get(direction)
+      green = site.green.get(direction)
+      green_ends = (offset + green) % road.cycle
+      var row: List<Text> = [
+        site.name,
+        direction.name,
+        short(positions[at].get(direction)),
+        fixed(offset),
+        fixed(green),
+        fixed(green_ends),
+      ]
+      if site.lane is not none {
+        opposing_green = plan.offsets[at].get(direction.opposite())
+        row.push(fixed((opposing_green - green_ends).floor_mod(road.cycle)))
+      }
+
+      rows.push(row)
+    }
+  }
+
+  unicode.format_table(rows, [:left, :left, :right, :right, :right, :right, :right])
+}
+
+fn band_summary(road: Road, plan: Plan, direction: Direction) -> Text {
+  band = plan.bands.get(direction)
+  end = (band.start + band.width) % road.cycle
+  "The {direction.name} band is {fixed(band.width)} s wide. "
+    + "It passes {road.first_site(direction).name} from {fixed(band.start)} until {fixed(end)}.\n"
+}
