@@ -22,9 +22,13 @@ test "prints the plan for a file or for standard input" with scenarios {
     Bridge  outbound     150    18.0   20.0        38.0          11.0
     Bridge  inbound      200    49.0   18.0         7.0          11.0
 
-    The outbound band is 20.0 s wide. It passes Gate from 3.0 until 23.0.
+    The outbound band is 20.0 s wide, and passes Gate from 3.0 until 23.0.
+      Pinched at the front by: Bridge
+      Pinched at the back by:  Bridge
 
-    The inbound band is 18.0 s wide. It passes Bridge from 49.0 until 7.0.
+    The inbound band is 18.0 s wide, and passes Bridge from 49.0 until 7.0.
+      Pinched at the front by: Bridge
+      Pinched at the back by:  Bridge
 
     """
   with_tool(() => {

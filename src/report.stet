@@ -1,6 +1,7 @@
 // Writes a plan out for the planner.
 import unicode
 import ./numbers { fixed, short }
+import ./pinches
 import ./plans { Plan }
 import ./road { Direction, Road }
 
@@ -53,7 +54,15 @@ fn offset_table(road: Road, plan: Plan) -> Text {
 
 fn band_summary(road: Road, plan: Plan, direction: Direction) -> Text {
   band = plan.bands.get(direction)
-  end = (band.start + band.width) % road.cycle
-  "The {direction.name} band is {fixed(band.width)} s wide. "
-    + "It passes {road.first_site(direction).name} from {fixed(band.start)} until {fixed(end)}.\n"
+  times = "from {fixed(band.start)} until {fixed((band.start + band.width) % road.cycle)}"
+  first = road.first_site(direction).name
+  pinched = pinches.find(road, plan, direction)
+  """
+    The {direction.name} band is {fixed(band.width)} s wide, and passes {first} {times}.
+      Pinched at the front by: {names(road, pinched.front)}
+      Pinched at the back by:  {names(road, pinched.back)}
+
+    """
 }
+
+fn names(road: Road, sites: [Size]) -> Text { sites.map(at => road.sites[at].name).join(", ") }

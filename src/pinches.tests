@@ -1,0 +1,50 @@
+import ./model { TinyRoad }
+import ./road_file
+import ./solver
+
+fn pinches_of(text: Str, direction: Direction) -> Pinches {
+  road = road_file.parse(text)
+  find(road, solver.solve(road) else panic("expected a two-way band"), direction)
+}
+
+test "a short green pinches both edges, and a long one neither" {
+  text = """
+    cycle: 60 s
+    signal A: green 40 s
+    road: length 280 m, speed 36 km/h
+    signal B: green 20 s
+    """
+  expect pinches_of(text, each(Direction.all)) == Pinches { front: [1], back: [1] }
+}
+
+test "badly spaced signals pinch one edge each" {
+  text = """
+    cycle: 60 s
+    signal A: green 30 s
+    road: length 100 m, speed 36 km/h
+    signal B: green 30 s
+    road: length 50 m, speed 36 km/h
+    signal C: green 55 s
+    """
+  expect pinches_of(text, :outbound) == Pinches { front: [0], back: [1] }
+  expect pinches_of(text, :inbound) == Pinches { front: [1], back: [0] }
+}
+
+test "a signal pinches if it would stop a car just outside the band" (tiny: TinyRoad) {
+  road = road_file.parse(tiny.file())
+  plan = solver.solve(road) else return
+  for side, direction in Direction.all {
+    band = plan.bands.get(direction)
+    var expected = Pinches {}
+    for at, offsets in plan.offsets {
+      passing = tiny.passing(at, side, offsets.get(direction))
+      just_before = (band.start - 1).floor_mod(tiny.cycle())
+      just_after = (band.start + band.width) % tiny.cycle()
+      if ((passing >> just_before) & 1) == 0 { expected.front.push(at) }
+      if ((passing >> just_after) & 1) == 0 { expected.back.push(at) }
+    }
+
+    expect find(road, plan, direction) == expected
+    expect not expected.front.is_empty() and not expected.back.is_empty()
+  }
+}
