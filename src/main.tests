@@ -22,6 +22,39 @@ test "prints the plan for a file or for standard input" with scenarios {
     Bridge  outbound     150    18.0   20.0        38.0          11.0
     Bridge  inbound      200    49.0   18.0         7.0          11.0
 
+                    m   0       15      30      45      0       15      30      45      s
+    Gate            0  |..\\\\\\XXXXXXXX//.################..\\\\\\XXXXXXXX//.################|
+                       |  \\\\\\XXXXXXXX/                    \\\\\\XXXXXXXX/                  |
+                       |   \\XXXXXXXXXX                     \\XXXXXXXXXX                  |
+                       |   \\XXXXXXXXXX                     \\XXXXXXXXXX                  |
+                       |    XXXXXXXXX\\                      XXXXXXXXX\\                  |
+                       |   /XXXXXXXXX\\\\                    /XXXXXXXXX\\\\                 |
+                       |   /XXXXXXXXX\\\\                    /XXXXXXXXX\\\\                 |
+                       |   //XXXXXXX\\\\\\                    //XXXXXXX\\\\\\                 |
+                       |  ///XXXXXXX\\\\\\\\                  ///XXXXXXX\\\\\\\\                |
+                       |  ////XXXXX\\\\\\\\\\                  ////XXXXX\\\\\\\\\\                |
+                       | /////XXXXX\\\\\\\\\\\\                /////XXXXX\\\\\\\\\\\\               |
+                       | /////XXXXX\\\\\\\\\\\\                /////XXXXX\\\\\\\\\\\\               |
+                       | //////XXX\\\\\\\\\\\\\\                //////XXX\\\\\\\\\\\\\\               |
+                       |///////XXX\\\\\\\\\\\\\\\\              ///////XXX\\\\\\\\\\\\\\\\              |
+                       |///////XXX\\\\\\\\\\\\\\\\              ///////XXX\\\\\\\\\\\\\\\\              |
+                       |////////X\\\\\\\\\\\\\\\\\\              ////////X\\\\\\\\\\\\\\\\\\              |
+                       |////////X\\\\\\\\\\\\\\\\\\\\            /////////X\\\\\\\\\\\\\\\\\\\\            /|
+                       |//////// \\\\\\\\\\\\\\\\\\\\            ///////// \\\\\\\\\\\\\\\\\\\\            /|
+                       |//////// \\\\\\\\\\\\\\\\\\\\\\          ////////// \\\\\\\\\\\\\\\\\\\\\\          //|
+                       |//////// \\\\\\\\\\\\\\\\\\\\\\          ////////// \\\\\\\\\\\\\\\\\\\\\\          //|
+                       |///////   \\\\\\\\\\\\\\\\\\\\          /////////   \\\\\\\\\\\\\\\\\\\\          //|
+    Bridge (out)  150  |##########\\\\\\\\\\\\\\\\\\\\\\#####################\\\\\\\\\\\\\\\\\\\\\\###########|
+                       ://////    \\\\\\\\\\\\\\\\\\\\\\        /////////    \\\\\\\\\\\\\\\\\\\\\\        ///:
+                       ://////     \\\\\\\\\\\\\\\\\\\\\\      //////////     \\\\\\\\\\\\\\\\\\\\\\      ////:
+                       ://////     \\\\\\\\\\\\\\\\\\\\\\      //////////     \\\\\\\\\\\\\\\\\\\\\\      ////:
+                       ://///       \\\\\\\\\\\\\\\\\\\\      /////////       \\\\\\\\\\\\\\\\\\\\      ////:
+                       ://///       \\\\\\\\\\\\\\\\\\\\\\    //////////       \\\\\\\\\\\\\\\\\\\\\\    /////:
+                       ://///       \\\\\\\\\\\\\\\\\\\\\\    //////////       \\\\\\\\\\\\\\\\\\\\\\    /////:
+    Bridge (in)   200  |////#######################/////////#######################/////|
+
+    \\ outbound band   / inbound band   X both   . green   # red   : single lane
+
     The outbound band is 20.0 s wide, and passes Gate from 3.0 until 23.0.
       Pinched at the front by: Bridge
       Pinched at the back by:  Bridge

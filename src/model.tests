@@ -58,7 +58,7 @@ pub fn TinyRoad.file(self) -> Text {
   text
 }
 
-fn TinyRoad.sixths_to(self, target: Int, side: Int) -> Int {
+pub fn TinyRoad.sixths_to(self, target: Int, side: Int) -> Int {
   var total = 0
   for at, stop in @stops() {
     (passes_stop, passes_road_before) = if side == 0 {

@@ -1,5 +1,6 @@
 // Writes a plan out for the planner.
 import unicode
+import ./chart
 import ./numbers { fixed, short }
 import ./pinches
 import ./plans { Plan }
@@ -15,6 +16,7 @@ pub fn describe(road: Road, plan: Plan) -> Text {
   sections = [
     "Cycle: {short(road.cycle)} s. Times are in seconds on the clock that the signals share.\n",
     offset_table(road, plan),
+    chart.draw(road, plan),
     band_summary(road, plan, :outbound),
     band_summary(road, plan, :inbound),
   ]

@@ -1,0 +1,139 @@
+// Draws a plan as text, with time running across and distance running down.
+//
+// Each column shows a single instant, so two things that take turns never seem to overlap.
+import unicode
+import ./numbers { short }
+import ./plans { Plan }
+import ./road { Both, Direction, Road, Stretch, Tenths }
+import ./travel
+
+const columns_per_cycle = 32
+const columns = 2 * columns_per_cycle
+const columns_per_label = 8
+
+// The road is scaled to about this height. Every stretch gets a row, however short it is.
+const road_rows = 28
+
+const legend = `\ outbound band   / inbound band   X both   . green   # red   : single lane`
+
+// What every row needs to know.
+type Canvas { cycle: Int, widths: Both<Int>, road_length: Int }
+
+pub fn draw(road: Road, plan: Plan) -> Text {
+  positions = road.positions()
+  canvas = Canvas {
+    cycle: road.cycle,
+    widths: Both { outbound: plan.bands.outbound.width, inbound: plan.bands.inbound.width },
+    road_length: positions[positions.size - 1].inbound,
+  }
+
+  // When the front of each band reaches each site.
+  fronts = travel.arrivals(road).map(arrival => Both {
+    outbound: plan.bands.outbound.start + arrival.outbound.earliest,
+    inbound: plan.bands.inbound.start + arrival.inbound.earliest,
+  })
+
+  var rows: List<List<Text>> = [["", "m", canvas.time_axis()]]
+  for at, site in road.sites {
+    if at > 0 {
+      rows.append(canvas.link_rows(road.links[at - 1], fronts[at - 1], fronts[at]))
+    }
+
+    lights = Lights { offset: plan.offsets[at], green: site.green, front: fronts[at] }
+    near_end = short(positions[at].outbound)
+    far_end = short(positions[at].inbound)
+    if site.lane is none and site.green.outbound == site.green.inbound {
+      rows.push([site.name, near_end, canvas.signal_row(lights, Direction.all)])
+      continue
+    }
+
+    rows.push(["{site.name} (out)", near_end, canvas.signal_row(lights, [:outbound])])
+    if site.lane is some(lane) { rows.append(canvas.lane_rows(lane.stretch, fronts[at])) }
+    rows.push(["{site.name} (in)", far_end, canvas.signal_row(lights, [:inbound])])
+  }
+
+  "{unicode.format_table(rows, [:left, :right, :left])}\n{legend}\n"
+}
+
+fn Canvas.time_axis(self) -> Text {
+  var axis = " "
+  for column in 0..columns by columns_per_label {
+    axis += short(@instant(column)).pad_end(columns_per_label)
+  }
+
+  axis + "s"
+}
+
+fn Canvas.instant(self, column: Int) -> Int { column * @cycle / columns_per_cycle % @cycle }
+
+fn Canvas.is_during(self, column: Int, start: Int, duration: Int) -> Bool {
+  (@instant(column) - start).floor_mod(@cycle) < duration
+}
+
+table band_mark(outbound: Bool, inbound: Bool) -> Str? {
+  true  | true  => "X"
+  true  | false => `\`
+  false | true  => "/"
+  false | false => none
+}
+
+fn framed(edge: Str, cell: fn(Int) -> Str) -> Text {
+  var row = "{edge}"
+  for column in 0..columns { row += cell(column) }
+  row + edge
+}
+
+data Lights { offset: Both<Int>, green: Both<Tenths>, front: Both<Int> }
+
+// Draws the signal that faces these directions, which have to share their green.
+fn Canvas.signal_row(self, lights: Lights, facing: [Direction]) -> Text {
+  framed("|", column => {
+    is_green = @is_during(column, lights.offset.get(facing[0]), lights.green.get(facing[0]))
+    band_mark(
+      facing.has(:outbound) and @is_during(column, lights.front.outbound, @widths.outbound),
+      facing.has(:inbound) and @is_during(column, lights.front.inbound, @widths.inbound),
+    ) else if is_green { "." } else { "#" }
+  })
+}
+
+fn Canvas.lane_rows(self, lane: Stretch, front: Both<Int>) -> List<List<Text>> {
+  @stretch_rows(lane, front, @widths, ":")
+}
+
+// `near` and `far` are the bands' fronts at the sites before and after the link.
+fn Canvas.link_rows(self, link: Stretch, near: Both<Int>, far: Both<Int>) -> List<List<Text>> {
+  entering = Both {
+    outbound: far.outbound - link.time_to_clear(:outbound),
+    inbound: near.inbound - link.time_to_clear(:inbound),
+  }
+
+  // A band that could fall between two columns is drawn a column wide, which does no harm here.
+  least = @cycle.ceil_div(columns_per_cycle)
+  widths = Both { outbound: max(@widths.outbound, least), inbound: max(@widths.inbound, least) }
+  @stretch_rows(link, entering, widths, "|")
+}
+
+fn Canvas.stretch_rows(
+  self,
+  stretch: Stretch,
+  entering: Both<Int>,
+  widths: Both<Int>,
+  edge: Str,
+) -> List<List<Text>> {
+  steps = max(2, (stretch.length * road_rows + @road_length / 2) / @road_length)
+  var rows = List<List<Text>>()
+  for step in 1..steps {
+    outbound = entering.outbound + stretch.time_to_clear(:outbound) * step / steps
+    inbound = entering.inbound + stretch.time_to_clear(:inbound) * (steps - step) / steps
+    cells = framed(edge, column => {
+      band_mark(
+        @is_during(column, outbound, widths.outbound),
+        @is_during(column, inbound, widths.inbound),
+      ) else " "
+    })
+
+    rows.push(["", "", cells])
+  }
+
+  rows
+}
