@@ -1,9 +1,151 @@
-// A timing plan for a road. All times are in tenths of a second, on a clock that all the signals
+// A timing plan for a road, and the rules that it has to keep.
+//
+// All times are in tenths of a second, on a clock that all the signals
 // share and that wraps around at the cycle.
-import ./road { Both }
+import ./clock { wrap_part, wrapped }
+import ./road { Both, Direction, Fraction, Road, Site, Stretch }
+import ./travel { ExactTime, exact_time, rounded_down, rounded_up }
 
 // The cars that pass their first signal at `start` or later, and before `start + width`.
 pub data Band { start: Int, width: Int }
 
 // `offsets[i]` says when each of the two signals at site i turns green.
 pub data Plan { offsets: List<Both<Int>>, bands: Both<Band> }
+
+// Says whether a signal is green during the tenth of a second that begins at `time`.
+pub spec fn is_green(time: Int, offset: Int, green: Int, cycle: Int) -> Bool {
+  wrapped(time - offset, cycle) < green
+}
+
+pub spec fn shows_green(road: Road, plan: Plan, at: Int, direction: Direction, time: Int) -> Bool {
+  0 <= at < road.sites.size
+    and at < plan.offsets.size
+    and is_green(
+      time,
+      plan.offsets[at].get(direction),
+      road.sites[at].green.get(direction),
+      road.cycle,
+    )
+}
+
+// A lane's signals take turns, with the all-reds between them. Other signals turn green together.
+pub spec fn keeps_order(site: Site, offsets: Both<Int>, cycle: Int) -> Bool {
+  lag = wrapped(offsets.inbound - offsets.outbound, cycle)
+  lane = site.lane else return lag == 0
+  site.green.outbound + lane.all_red.outbound <= lag
+    and lag + site.green.inbound + lane.all_red.inbound <= cycle
+}
+
+pub spec fn is_safe(road: Road, plan: Plan) -> Bool {
+  plan.offsets.size == road.sites.size
+    and every at, site in road.sites { keeps_order(site, plan.offsets[at], road.cycle) }
+}
+
+// A signal that's `drive` away is green in every tenth in which one of the band's cars reaches it.
+pub spec fn lets_through(
+  band: Band,
+  drive: ExactTime,
+  offset: Int,
+  green: Int,
+  cycle: Int,
+) -> Bool {
+  every time in band.start + rounded_down(drive)..band.start + band.width + rounded_up(drive) {
+    is_green(time, offset, green, cycle)
+  }
+}
+
+pub spec fn has_band(road: Road, plan: Plan, direction: Direction) -> Bool {
+  band = plan.bands.get(direction)
+  band.width > 0 and plan.offsets.size == road.sites.size and every at, site in road.sites {
+    lets_through(
+      band,
+      exact_time(road, at, direction),
+      plan.offsets[at].get(direction),
+      site.green.get(direction),
+      road.cycle,
+    )
+  }
+}
+
+pub spec fn is_green_wave(road: Road, plan: Plan) -> Bool {
+  is_safe(road, plan) and has_band(road, plan, :outbound) and has_band(road, plan, :inbound)
+}
+
+// What those rules mean for the cars.
+
+// If a lane's signals are green at these two times, a whole all-red lies between them.
+pub proof fn all_reds_are_kept(road: Road, plan: Plan, at: Size, outbound: Int, inbound: Int) {
+  require is_safe(road, plan)
+  require shows_green(road, plan, at, :outbound, outbound)
+  require shows_green(road, plan, at, :inbound, inbound)
+  claim if road.sites[at].lane is some(lane) {
+    inbound - (outbound + 1) >= lane.all_red.outbound
+      or outbound - (inbound + 1) >= lane.all_red.inbound
+  }
+}
+
+// Says whether a car that entered a lane during the tenth `entered` is out of it by `time`.
+spec fn has_left(entered: Int, drive: Fraction, time: Int) -> Bool {
+  (time - (entered + 1)) * drive.denominator >= drive.numerator
+}
+
+proof fn leaves_in_time(entered: Int, stretch: Stretch, direction: Direction, time: Int) {
+  claim if time - (entered + 1) >= stretch.time_to_clear(direction) {
+    has_left(entered, stretch.driving_time(direction), time)
+  }
+}
+
+// Of two opposing cars that enter a lane on green, one has left it before the other enters.
+pub proof fn cars_never_meet_in_a_lane(
+  road: Road,
+  plan: Plan,
+  at: Size,
+  outbound: Int,
+  inbound: Int,
+) {
+  require is_safe(road, plan)
+  require shows_green(road, plan, at, :outbound, outbound)
+  require shows_green(road, plan, at, :inbound, inbound)
+  claim if road.sites[at].lane is some(lane) {
+    has_left(outbound, lane.stretch.driving_time(:outbound), inbound)
+      or has_left(inbound, lane.stretch.driving_time(:inbound), outbound)
+  }
+
+  all_reds_are_kept(road, plan, at, outbound, inbound)
+  if road.sites[at].lane is some(lane) {
+    prove road.sites[at].is_workable(road.cycle)
+    leaves_in_time(outbound, lane.stretch, :outbound, inbound)
+    leaves_in_time(inbound, lane.stretch, :inbound, outbound)
+  }
+}
+
+// A car that sets off at any instant of a band, in any cycle, finds each signal green.
+pub proof fn a_car_in_a_band_meets_green(
+  road: Road,
+  plan: Plan,
+  direction: Direction,
+  at: Size,
+  departure: ExactTime,
+) {
+  spec band = plan.bands.get(direction)
+  spec into_band = wrapped(rounded_down(departure) - band.start, road.cycle)
+  spec drive = exact_time(road, at, direction)
+  spec arrival = rounded_down(travel.sum(departure, drive))
+
+  require has_band(road, plan, direction), at < road.sites.size
+  require departure.numerator >= 0, departure.denominator > 0, into_band < band.width
+
+  claim shows_green(road, plan, at, direction, arrival)
+
+  travel.rounding_a_sum(departure, drive)
+  spec offset = plan.offsets[at].get(direction)
+  spec taken = arrival - rounded_down(departure)
+  prove lets_through(band, drive, offset, road.sites[at].green.get(direction), road.cycle)
+  prove is_green(
+    band.start + into_band + taken,
+    offset,
+    road.sites[at].green.get(direction),
+    road.cycle,
+  )
+  wrap_part(rounded_down(departure) - band.start, band.start + taken - offset, road.cycle)
+}

@@ -14,11 +14,15 @@ pub fn Arrival.uncertainty(self) -> Int { @latest - @earliest }
 // A time in tenths of a second, with no limit on its precision.
 pub spec data ExactTime { numerator: Int, denominator: Int }
 
-spec fn plus(time: ExactTime, more: Fraction) -> ExactTime {
+pub spec fn sum(a: ExactTime, b: ExactTime) -> ExactTime {
   ExactTime {
-    numerator: time.numerator * more.denominator + more.numerator * time.denominator,
-    denominator: time.denominator * more.denominator,
+    numerator: a.numerator * b.denominator + b.numerator * a.denominator,
+    denominator: a.denominator * b.denominator,
   }
+}
+
+spec fn plus(time: ExactTime, more: Fraction) -> ExactTime {
+  sum(time, ExactTime { numerator: more.numerator, denominator: more.denominator })
 }
 
 spec fn through(time: ExactTime, site: Site, direction: Direction) -> ExactTime {
@@ -58,6 +62,18 @@ pub spec fn rounded_down(time: ExactTime) -> Int {
 pub spec fn rounded_up(time: ExactTime) -> Int {
   is_whole = time.denominator > 0 and time.numerator % time.denominator == 0
   if is_whole { rounded_down(time) } else { rounded_down(time) + 1 }
+}
+
+pub proof fn rounding_a_sum(a: ExactTime, b: ExactTime) {
+  require a.numerator >= 0, a.denominator > 0, b.numerator >= 0, b.denominator > 0
+  claim rounded_down(a) + rounded_down(b) <= rounded_down(sum(a, b))
+  claim rounded_down(sum(a, b)) <= rounded_down(a) + rounded_up(b)
+
+  spec total = sum(a, b)
+  prove rounded_down(a) * a.denominator <= a.numerator < (rounded_down(a) + 1) * a.denominator
+  prove rounded_down(b) * b.denominator <= b.numerator <= rounded_up(b) * b.denominator
+  prove (rounded_down(a) + rounded_down(b)) * total.denominator <= total.numerator
+  prove total.numerator < (rounded_down(a) + 1 + rounded_up(b)) * total.denominator
 }
 
 pub spec fn is_rounding_of(arrival: Arrival, time: ExactTime) -> Bool {
