@@ -36,3 +36,10 @@ pub proof fn wrap_small(time: Int, cycle: Int) {
   claim if 0 <= time < cycle { wrapped(time, cycle) == time }
   claim if 0 <= time { wrapped(time, cycle) <= time }
 }
+
+pub proof fn wrap_once(time: Int, cycle: Int) {
+  require cycle > 0
+  claim wrapped(time + cycle, cycle) == wrapped(time, cycle)
+
+  laps_are_ignored(time, 1, cycle)
+}

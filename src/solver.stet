@@ -11,9 +11,12 @@
 // Going once around the cycle shows that they add up to `ideal_phase - phase`, modulo the cycle.
 // That sum, the site's *loss*, comes out of the room that it has for the two bands together. The
 // best phase makes some site's loss zero, so only one phase per site has to be tried.
-import ./plans { Band, Plan }
+part proofs/solver
+
+import ./clock { wrap_part, wrap_small, wrapped }
+import ./plans { Band, Plan, is_green_wave }
 import ./road { Both, Direction, Road, Site, Tenths }
-import ./travel { Arrival }
+import ./travel { Arrival, ExactTime, exact_time, rounded_down, rounded_up }
 
 // What one site allows. Its *lag* is the time from the start of its outbound green to the start of
 // its inbound green.
@@ -52,6 +55,8 @@ fn Gate.loss(self, phase: Int, cycle: Tenths) -> Int { (@ideal_phase() - phase).
 
 // Returns the largest total of the two widths that every gate has room for at this phase.
 fn capacity(gates: [Gate], phase: Int, cycle: Tenths) -> Int {
+  claim has_room(gates, phase, result, cycle)
+
   var least = gates[0].room()
   for gate in gates { least = min(least, gate.room() - gate.loss(phase, cycle)) }
   least
@@ -64,6 +69,8 @@ fn best_phase(gates: [Gate], cycle: Tenths) -> Int {
 }
 
 fn narrowest_green(gates: [Gate], direction: Direction) -> Int {
+  claim every gate in gates { result <= gate.usable.get(direction) }
+
   var least = gates[0].usable.get(direction)
   for gate in gates { least = min(least, gate.usable.get(direction)) }
   least
@@ -82,6 +89,9 @@ data Setting { lead: Int, lag: Int }
 // Spreads the loss so that each band is as near to the middle of its green as it can be. A band
 // then touches the edge of a green only where it has no room to move.
 fn Gate.setting(self, phase: Int, widths: Both<Int>, cycle: Tenths) -> Setting {
+  proved require can_hold(self, phase, widths, cycle)
+  claim suits(self, result, phase, widths, cycle)
+
   outbound_play = @usable.outbound - widths.outbound
   inbound_play = @usable.inbound - widths.inbound
   play = outbound_play + inbound_play
@@ -93,36 +103,56 @@ fn Gate.setting(self, phase: Int, widths: Both<Int>, cycle: Tenths) -> Setting {
   in_all_red = (loss - play / 2).clamp(0, @spare)
   in_greens = loss - in_all_red
   lead = (max(0, in_greens - inbound_play) + min(outbound_play, in_greens)) / 2
-  Setting { lead, lag: @longest_lag - in_all_red }
-}
+  proof {
+    spec inbound_lead = inbound_play - (in_greens - lead)
+    spec unwrapped = exact_ideal_phase(self) - phase
+    wrap_part(unwrapped, inbound_play + in_all_red + lead, cycle)
+    clock.wrap_once(inbound_lead, cycle)
+    wrap_small(inbound_lead, cycle)
+  }
 
-fn Gate.offsets(self, setting: Setting, outbound_start: Int, cycle: Tenths) -> Both<Int> {
-  outbound = (outbound_start + @arrival.outbound - setting.lead).floor_mod(cycle)
-  Both { outbound, inbound: (outbound + setting.lag).floor_mod(cycle) }
+  Setting { lead, lag: @longest_lag - in_all_red }
 }
 
 // Starts the clock when the first outbound signal turns green.
 fn lay_out(gates: [Gate], phase: Int, widths: Both<Int>, cycle: Tenths) -> Plan {
+  proved require every gate in gates { can_hold(gate, phase, widths, cycle) }
+  claim result.bands.outbound.width == widths.outbound
+  claim result.bands.inbound.width == widths.inbound
+  claim all_admit(gates, result, cycle)
+
   outbound_start = gates[0].setting(phase, widths, cycle).lead
   inbound_start = (outbound_start + phase - widths.inbound).floor_mod(cycle)
-  Plan {
-    offsets: gates.map(
-      gate => gate.offsets(gate.setting(phase, widths, cycle), outbound_start, cycle)
-    ),
-    bands: Both {
-      outbound: Band { start: outbound_start, width: widths.outbound },
-      inbound: Band { start: inbound_start, width: widths.inbound },
-    },
+  bands = Both {
+    outbound: Band { start: outbound_start, width: widths.outbound },
+    inbound: Band { start: inbound_start, width: widths.inbound },
   }
+
+  var offsets = List<Both<Int>>()
+  for at, gate in gates {
+    invariant offsets.size == at
+    invariant every done in 0..at { admits(gates[done], offsets[done], bands, cycle) }
+
+    setting = gate.setting(phase, widths, cycle)
+    outbound = (outbound_start + gate.arrival.outbound - setting.lead).floor_mod(cycle)
+    offsets.push(Both { outbound, inbound: (outbound + setting.lag).floor_mod(cycle) })
+    proof setting_is_admitted(gate, setting, phase, widths, offsets[at], bands, cycle)
+  }
+
+  Plan { offsets, bands }
 }
 
 fn gates_of(road: Road) -> List<Gate> {
+  claim are_gates_of(result, road)
+
   arrivals = travel.arrivals(road)
   List.filled_by(road.sites.size, at => Gate(road.sites[at], arrivals[at], road.cycle))
 }
 
 // Returns none if there's no two-way band.
 pub fn solve(road: Road) -> Plan? {
+  claim if result is some(plan) { is_green_wave(road, plan) }
+
   gates = gates_of(road)
   phase = best_phase(gates, road.cycle)
   available = capacity(gates, phase, road.cycle)
@@ -136,5 +166,12 @@ pub fn solve(road: Road) -> Plan? {
 
   // If short greens leave some of the capacity unused, a range of phases works. Take its middle.
   unused = available - widths.outbound - widths.inbound
-  lay_out(gates, phase - unused / 2, widths, road.cycle)
+  prove every at, gate in gates { can_hold(gate, phase - unused / 2, widths, road.cycle) } by {
+    prove describes(gate, road, at)
+    earlier_phase(gate, phase, unused / 2, road.cycle)
+  }
+
+  plan = lay_out(gates, phase - unused / 2, widths, road.cycle)
+  proof gates_decide(road, gates, plan)
+  plan
 }
