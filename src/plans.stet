@@ -71,6 +71,15 @@ pub spec fn is_green_wave(road: Road, plan: Plan) -> Bool {
   is_safe(road, plan) and has_band(road, plan, :outbound) and has_band(road, plan, :inbound)
 }
 
+// Neither the two bands together nor the narrower one is wider in `other`.
+pub spec fn is_as_wide(plan: Plan, other: Plan) -> Bool {
+  ours = plan.bands
+  theirs = other.bands
+  ours.outbound.width + ours.inbound.width >= theirs.outbound.width + theirs.inbound.width
+    and min(ours.outbound.width, ours.inbound.width)
+      >= min(theirs.outbound.width, theirs.inbound.width)
+}
+
 // What those rules mean for the cars.
 
 // If a lane's signals are green at these two times, a whole all-red lies between them.

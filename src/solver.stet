@@ -14,7 +14,7 @@
 part proofs/solver
 
 import ./clock { wrap_part, wrap_small, wrapped }
-import ./plans { Band, Plan, is_green_wave }
+import ./plans { Band, Plan, is_as_wide, is_green_wave }
 import ./road { Both, Direction, Road, Site, Tenths }
 import ./travel { Arrival, ExactTime, exact_time, rounded_down, rounded_up }
 
@@ -55,21 +55,37 @@ fn Gate.loss(self, phase: Int, cycle: Tenths) -> Int { (@ideal_phase() - phase).
 
 // Returns the largest total of the two widths that every gate has room for at this phase.
 fn capacity(gates: [Gate], phase: Int, cycle: Tenths) -> Int {
-  claim has_room(gates, phase, result, cycle)
+  claim has_room(gates, phase, result, cycle) and not has_room(gates, phase, result + 1, cycle)
 
-  var least = gates[0].room()
+  var least = gates[0].room() - gates[0].loss(phase, cycle)
   for gate in gates { least = min(least, gate.room() - gate.loss(phase, cycle)) }
   least
 }
 
-fn best_phase(gates: [Gate], cycle: Tenths) -> Int {
-  best =
-    gates.max_by(gate => capacity(gates, gate.ideal_phase(), cycle)) else panic("a road has a site")
-  best.ideal_phase()
+data Alignment { phase: Int, capacity: Int }
+
+fn best_alignment(gates: [Gate], cycle: Tenths) -> Alignment {
+  claim has_room(gates, result.phase, result.capacity, cycle)
+  claim fits_no_ideal_phase(gates, result.capacity + 1, cycle)
+
+  var best = Alignment { phase: 0, capacity: capacity(gates, 0, cycle) }
+  for at, gate in gates {
+    invariant has_room(gates, best.phase, best.capacity, cycle)
+    invariant every tried in 0..at {
+      not has_room(gates, exact_ideal_phase(gates[tried]), best.capacity + 1, cycle)
+    }
+
+    phase = gate.ideal_phase()
+    candidate = Alignment { phase, capacity: capacity(gates, phase, cycle) }
+    if candidate.capacity > best.capacity { best = candidate }
+  }
+
+  best
 }
 
 fn narrowest_green(gates: [Gate], direction: Direction) -> Int {
   claim every gate in gates { result <= gate.usable.get(direction) }
+  claim any gate in gates { result == gate.usable.get(direction) }
 
   var least = gates[0].usable.get(direction)
   for gate in gates { least = min(least, gate.usable.get(direction)) }
@@ -152,26 +168,35 @@ fn gates_of(road: Road) -> List<Gate> {
 // Returns none if there's no two-way band.
 pub fn solve(road: Road) -> Plan? {
   claim if result is some(plan) { is_green_wave(road, plan) }
+  claim every other: Plan {
+    if is_green_wave(road, other) { result is some(plan) and is_as_wide(plan, other) }
+  }
 
   gates = gates_of(road)
-  phase = best_phase(gates, road.cycle)
-  available = capacity(gates, phase, road.cycle)
+  best = best_alignment(gates, road.cycle)
   limit = Both {
     outbound: narrowest_green(gates, :outbound),
     inbound: narrowest_green(gates, :inbound),
   }
 
-  widths = share(available, limit)
+  widths = share(best.capacity, limit)
+  prove every other: Plan {
+    if is_green_wave(road, other) { is_within(other, limit, best.capacity) }
+  } by {
+    nothing_is_wider(road, gates, other, limit, best.capacity)
+  }
+
   if widths.outbound < 1 or widths.inbound < 1 { return none }
 
   // If short greens leave some of the capacity unused, a range of phases works. Take its middle.
-  unused = available - widths.outbound - widths.inbound
-  prove every at, gate in gates { can_hold(gate, phase - unused / 2, widths, road.cycle) } by {
+  unused = best.capacity - widths.outbound - widths.inbound
+  phase = best.phase - unused / 2
+  prove every at, gate in gates { can_hold(gate, phase, widths, road.cycle) } by {
     prove describes(gate, road, at)
-    earlier_phase(gate, phase, unused / 2, road.cycle)
+    earlier_phase(gate, best.phase, unused / 2, road.cycle)
   }
 
-  plan = lay_out(gates, phase - unused / 2, widths, road.cycle)
+  plan = lay_out(gates, phase, widths, road.cycle)
   proof gates_decide(road, gates, plan)
   plan
 }

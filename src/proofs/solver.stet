@@ -200,3 +200,88 @@ proof fn setting_is_admitted(
   wrap_part(offsets.outbound + setting.lag, inbound_start + gate.arrival.inbound, cycle)
   wrap_part(outbound_green, inbound_start + gate.arrival.inbound - setting.lag, cycle)
 }
+
+// No other plan does better.
+
+spec fn phase_of(bands: Both<Band>) -> Int {
+  bands.inbound.start + bands.inbound.width - bands.outbound.start
+}
+
+proof fn admitted_bands_have_room(gate: Gate, offsets: Both<Int>, bands: Both<Band>, cycle: Int) {
+  require cycle > 0, admits(gate, offsets, bands, cycle)
+  claim bands.outbound.width + bands.inbound.width <= room_at(gate, phase_of(bands), cycle)
+
+  spec outbound_lead = bands.outbound.start + gate.arrival.outbound - offsets.outbound
+  spec inbound_lead = bands.inbound.start + gate.arrival.inbound - offsets.inbound
+  spec lag = offsets.inbound - offsets.outbound
+  spec fixed = gate.longest_lag + gate.usable.inbound - bands.inbound.width
+  spec outbound_wrapped = wrapped(outbound_lead, cycle)
+  spec inbound_wrapped = wrapped(inbound_lead, cycle)
+
+  // The three times that the top of solver.stet lists add up to the loss, modulo the cycle.
+  wrap_part(outbound_lead, fixed - inbound_lead - lag, cycle)
+  wrap_part(inbound_lead, fixed + outbound_wrapped - lag, cycle)
+  wrap_part(lag, fixed + outbound_wrapped - inbound_wrapped, cycle)
+  wrap_small(fixed + outbound_wrapped - inbound_wrapped - wrapped(lag, cycle), cycle)
+}
+
+spec fn fits_no_ideal_phase(gates: [Gate], total: Int, cycle: Int) -> Bool {
+  every gate in gates { not has_room(gates, exact_ideal_phase(gate), total, cycle) }
+}
+
+// Returns the position of the smallest loss among the first `count` gates.
+spec fn least_loss(gates: [Gate], count: Int, phase: Int, cycle: Int) -> Int {
+  claim if 0 < count <= gates.size {
+    0 <= result < count and every at in 0..count {
+      exact_loss(gates[result], phase, cycle) <= exact_loss(gates[at], phase, cycle)
+    }
+  }
+
+  if not (1 < count <= gates.size) { return 0 }
+  so_far = least_loss(gates, count - 1, phase, cycle)
+  is_less = exact_loss(gates[count - 1], phase, cycle) < exact_loss(gates[so_far], phase, cycle)
+  if is_less { count - 1 } else { so_far }
+}
+
+// Moving the phase on until the smallest loss is zero takes that much off every loss.
+proof fn only_ideal_phases_matter(gates: [Gate], phase: Int, total: Int, cycle: Int) {
+  require cycle > 0, gates.size > 0, fits_no_ideal_phase(gates, total, cycle)
+  claim not has_room(gates, phase, total, cycle)
+
+  spec nearest = gates[least_loss(gates, gates.size, phase, cycle)]
+  spec ideal = exact_ideal_phase(nearest)
+  prove every gate in gates {
+    exact_loss(gate, ideal, cycle) <= exact_loss(gate, phase, cycle)
+  } by {
+    wrap_part(exact_ideal_phase(gate) - phase, phase - ideal, cycle)
+    wrap_part(ideal - phase, exact_loss(gate, phase, cycle), cycle)
+    wrap_small(exact_loss(gate, phase, cycle) - exact_loss(nearest, phase, cycle), cycle)
+  }
+
+  prove not has_room(gates, ideal, total, cycle)
+}
+
+spec fn is_within(plan: Plan, limit: Both<Int>, total: Int) -> Bool {
+  0 < plan.bands.outbound.width <= limit.outbound
+    and 0 < plan.bands.inbound.width <= limit.inbound
+    and plan.bands.outbound.width + plan.bands.inbound.width <= total
+}
+
+proof fn nothing_is_wider(road: Road, gates: [Gate], other: Plan, limit: Both<Int>, total: Int) {
+  require are_gates_of(gates, road), fits_no_ideal_phase(gates, total + 1, road.cycle)
+  require any gate in gates { limit.outbound == gate.usable.outbound }
+  require any gate in gates { limit.inbound == gate.usable.inbound }
+  claim if is_green_wave(road, other) { is_within(other, limit, total) }
+
+  if is_green_wave(road, other) {
+    spec phase = phase_of(other.bands)
+    gates_decide(road, gates, other)
+    prove every at, gate in gates {
+      other.bands.outbound.width + other.bands.inbound.width <= room_at(gate, phase, road.cycle)
+    } by {
+      admitted_bands_have_room(gate, other.offsets[at], other.bands, road.cycle)
+    }
+
+    only_ideal_phases_matter(gates, phase, total + 1, road.cycle)
+  }
+}
