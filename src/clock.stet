@@ -15,10 +15,6 @@ spec fn laps(time: Int, cycle: Int) -> Int {
 proof fn laps_are_ignored(time: Int, count: Int, cycle: Int) {
   require cycle > 0
   claim wrapped(time + count * cycle, cycle) == wrapped(time, cycle)
-
-  spec extra = laps(time + count * cycle, cycle) - laps(time, cycle) - count
-  prove extra * cycle == wrapped(time, cycle) - wrapped(time + count * cycle, cycle)
-  prove extra == 0
 }
 
 // It makes no difference whether part of a sum has been wrapped already.
@@ -35,11 +31,4 @@ pub proof fn wrap_small(time: Int, cycle: Int) {
   require cycle > 0
   claim if 0 <= time < cycle { wrapped(time, cycle) == time }
   claim if 0 <= time { wrapped(time, cycle) <= time }
-}
-
-pub proof fn wrap_once(time: Int, cycle: Int) {
-  require cycle > 0
-  claim wrapped(time + cycle, cycle) == wrapped(time, cycle)
-
-  laps_are_ignored(time, 1, cycle)
 }

@@ -122,7 +122,6 @@ pub proof fn cars_never_meet_in_a_lane(
 
   all_reds_are_kept(road, plan, at, outbound, inbound)
   if road.sites[at].lane is some(lane) {
-    prove road.sites[at].is_workable(road.cycle)
     leaves_in_time(outbound, lane.stretch, :outbound, inbound)
     leaves_in_time(inbound, lane.stretch, :inbound, outbound)
   }
@@ -149,12 +148,5 @@ pub proof fn a_car_in_a_band_meets_green(
   travel.rounding_a_sum(departure, drive)
   spec offset = plan.offsets[at].get(direction)
   spec taken = arrival - rounded_down(departure)
-  prove lets_through(band, drive, offset, road.sites[at].green.get(direction), road.cycle)
-  prove is_green(
-    band.start + into_band + taken,
-    offset,
-    road.sites[at].green.get(direction),
-    road.cycle,
-  )
   wrap_part(rounded_down(departure) - band.start, band.start + taken - offset, road.cycle)
 }

@@ -70,7 +70,6 @@ fn best_alignment(gates: [Gate], cycle: Tenths) -> Alignment {
 
   var best = Alignment { phase: 0, capacity: capacity(gates, 0, cycle) }
   for at, gate in gates {
-    invariant has_room(gates, best.phase, best.capacity, cycle)
     invariant every tried in 0..at {
       not has_room(gates, exact_ideal_phase(gates[tried]), best.capacity + 1, cycle)
     }
@@ -119,13 +118,7 @@ fn Gate.setting(self, phase: Int, widths: Both<Int>, cycle: Tenths) -> Setting {
   in_all_red = (loss - play / 2).clamp(0, @spare)
   in_greens = loss - in_all_red
   lead = (max(0, in_greens - inbound_play) + min(outbound_play, in_greens)) / 2
-  proof {
-    spec inbound_lead = inbound_play - (in_greens - lead)
-    spec unwrapped = exact_ideal_phase(self) - phase
-    wrap_part(unwrapped, inbound_play + in_all_red + lead, cycle)
-    clock.wrap_once(inbound_lead, cycle)
-    wrap_small(inbound_lead, cycle)
-  }
+  proof wrap_part(exact_ideal_phase(self) - phase, inbound_play + in_all_red + lead, cycle)
 
   Setting { lead, lag: @longest_lag - in_all_red }
 }
@@ -146,9 +139,6 @@ fn lay_out(gates: [Gate], phase: Int, widths: Both<Int>, cycle: Tenths) -> Plan 
 
   var offsets = List<Both<Int>>()
   for at, gate in gates {
-    invariant offsets.size == at
-    invariant every done in 0..at { admits(gates[done], offsets[done], bands, cycle) }
-
     setting = gate.setting(phase, widths, cycle)
     outbound = (outbound_start + gate.arrival.outbound - setting.lead).floor_mod(cycle)
     offsets.push(Both { outbound, inbound: (outbound + setting.lag).floor_mod(cycle) })
@@ -191,10 +181,6 @@ pub fn solve(road: Road) -> Plan? {
   // If short greens leave some of the capacity unused, a range of phases works. Take its middle.
   unused = best.capacity - widths.outbound - widths.inbound
   phase = best.phase - unused / 2
-  prove every at, gate in gates { can_hold(gate, phase, widths, road.cycle) } by {
-    prove describes(gate, road, at)
-    earlier_phase(gate, best.phase, unused / 2, road.cycle)
-  }
 
   plan = lay_out(gates, phase, widths, road.cycle)
   proof gates_decide(road, gates, plan)

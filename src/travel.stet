@@ -70,8 +70,6 @@ pub proof fn rounding_a_sum(a: ExactTime, b: ExactTime) {
   claim rounded_down(sum(a, b)) <= rounded_down(a) + rounded_up(b)
 
   spec total = sum(a, b)
-  prove rounded_down(a) * a.denominator <= a.numerator < (rounded_down(a) + 1) * a.denominator
-  prove rounded_down(b) * b.denominator <= b.numerator <= rounded_up(b) * b.denominator
   prove (rounded_down(a) + rounded_down(b)) * total.denominator <= total.numerator
   prove total.numerator < (rounded_down(a) + 1 + rounded_up(b)) * total.denominator
 }
@@ -120,7 +118,6 @@ fn outbound_arrivals(road: Road) -> List<Arrival> {
   var found: List<Arrival> = [watch.arrival()]
   for at, link in road.links {
     invariant found.size == at + 1 and reading(watch) == outbound_time(road, at)
-    invariant every done, arrival in found { is_rounding_of(arrival, outbound_time(road, done)) }
 
     watch.drive_through(road.sites[at], :outbound)
     watch.add(link.driving_time(:outbound))

@@ -59,15 +59,11 @@ proof fn within_one_green(band: Band, drive: ExactTime, offset: Int, green: Int,
 
   claim plans.lets_through(band, drive, offset, green, cycle) == (lead + end - first <= green)
 
-  if lead + end - first <= green {
-    prove every time in first..end { plans.is_green(time, offset, green, cycle) } by {
-      wrap_part(first - offset, time - first, cycle)
-      wrap_small(lead + time - first, cycle)
-    }
-  } else {
+  if lead + end - first > green {
     spec wait = max(0, green - lead)
     wrap_part(first - offset, wait, cycle)
-    wrap_small(lead + wait, cycle)
+
+    // This is when the first car is stopped.
     prove not plans.is_green(first + wait, offset, green, cycle)
   }
 }
@@ -101,6 +97,8 @@ proof fn gate_decides(road: Road, gate: Gate, plan: Plan, at: Int) {
     green.outbound,
     road.cycle,
   )
+
+  // The same goes for the inbound band.
   within_one_green(
     plan.bands.inbound,
     exact_time(road, at, :inbound),
@@ -151,14 +149,6 @@ spec fn can_hold(gate: Gate, phase: Int, widths: Both<Int>, cycle: Int) -> Bool 
     and widths.outbound + widths.inbound <= room_at(gate, phase, cycle)
 }
 
-proof fn earlier_phase(gate: Gate, phase: Int, by_time: Int, cycle: Int) {
-  require cycle > 0, by_time >= 0
-  claim room_at(gate, phase - by_time, cycle) >= room_at(gate, phase, cycle) - by_time
-
-  wrap_part(exact_ideal_phase(gate) - phase, by_time, cycle)
-  wrap_small(exact_loss(gate, phase, cycle) + by_time, cycle)
-}
-
 spec fn suits(gate: Gate, setting: Setting, phase: Int, widths: Both<Int>, cycle: Int) -> Bool {
   inbound_arrives = phase - widths.inbound + gate.arrival.inbound
   inbound_green = gate.arrival.outbound - setting.lead + setting.lag
@@ -189,7 +179,6 @@ proof fn setting_is_admitted(
 
   // The outbound lead.
   wrap_part(outbound_green, bands.outbound.start + gate.arrival.outbound, cycle)
-  wrap_small(setting.lead, cycle)
 
   // The lag.
   wrap_part(offsets.outbound + setting.lag, -offsets.outbound, cycle)
@@ -222,7 +211,6 @@ proof fn admitted_bands_have_room(gate: Gate, offsets: Both<Int>, bands: Both<Ba
   wrap_part(outbound_lead, fixed - inbound_lead - lag, cycle)
   wrap_part(inbound_lead, fixed + outbound_wrapped - lag, cycle)
   wrap_part(lag, fixed + outbound_wrapped - inbound_wrapped, cycle)
-  wrap_small(fixed + outbound_wrapped - inbound_wrapped - wrapped(lag, cycle), cycle)
 }
 
 spec fn fits_no_ideal_phase(gates: [Gate], total: Int, cycle: Int) -> Bool {
@@ -255,10 +243,7 @@ proof fn only_ideal_phases_matter(gates: [Gate], phase: Int, total: Int, cycle: 
   } by {
     wrap_part(exact_ideal_phase(gate) - phase, phase - ideal, cycle)
     wrap_part(ideal - phase, exact_loss(gate, phase, cycle), cycle)
-    wrap_small(exact_loss(gate, phase, cycle) - exact_loss(nearest, phase, cycle), cycle)
   }
-
-  prove not has_room(gates, ideal, total, cycle)
 }
 
 spec fn is_within(plan: Plan, limit: Both<Int>, total: Int) -> Bool {
