@@ -12,5 +12,16 @@
 2. No all-red is shorter than I asked for, and every green is as long as I asked for.
 3. A car at the stated speed, anywhere inside a reported band, meets only green.
 4. No other safe offsets give a wider two-way band.
-5. I'm told that there's no two-way band when there is none, and only then.
+5. I'm told that there's no two-way band when there is none, to a tenth of a second, and only then.
 6. The offsets, the chart and the pinching signals that I'm shown all describe the same plan.
+
+## Other rules
+- The clock starts when the first outbound signal turns green.
+- A band or a green includes the instant that it starts, and not the instant that it ends.
+- Time that a single lane's greens and all-reds leave over in the cycle lengthens its all-reds, in whichever split suits the bands. It never lengthens a green.
+- A site is refused if its greens and all-reds don't fit in the cycle, or if its green lasts the whole cycle.
+- If the total width is an odd number of tenths, the outbound band gets the extra one where its greens allow.
+- Where a band has room in a green, it's placed away from the edges. Where several plans are equally wide, one is printed, and the pinches are that plan's.
+- With no two-way band, no offsets are printed, not even for a one-way band.
+- Sites need different names, with no colon, `#` or control character. `#` starts a comment. A `road` may have a name, which is ignored.
+- The chart shows two cycles, and each column is one instant. On the open road, a band narrower than a column is drawn one column wide. Distance is only roughly to scale, since every stretch gets a row.
