@@ -17,6 +17,17 @@ test "a short green pinches both edges, and a long one neither" {
   expect pinches_of(text, each(Direction.all)) == Pinches { front: [1], back: [1] }
 }
 
+test "a green that's long enough to hold the bands in two ways takes the one with room" {
+  // The bands reach B 20 s apart. With its 10 s of red between them, it would touch both.
+  text = """
+    cycle: 60 s
+    signal A: green 10 s
+    road: length 100 m, speed 36 km/h
+    signal B: green 50 s
+    """
+  expect pinches_of(text, each(Direction.all)) == Pinches { front: [0], back: [0] }
+}
+
 test "badly spaced signals pinch one edge each" {
   text = """
     cycle: 60 s
