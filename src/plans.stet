@@ -3,7 +3,7 @@
 // All times are in tenths of a second, on a clock that all the signals
 // share and that wraps around at the cycle.
 import ./clock { wrap_part, wrapped }
-import ./road { Both, Direction, Fraction, Road, Site, Stretch }
+import ./road { Both, Direction, Road, Site, Stretch, clears }
 import ./travel { ExactTime, exact_time, rounded_down, rounded_up }
 
 // The cars that pass their first signal at `start` or later, and before `start + width`.
@@ -94,14 +94,8 @@ pub proof fn all_reds_are_kept(road: Road, plan: Plan, at: Size, outbound: Int, 
 }
 
 // Says whether a car that entered a lane during the tenth `entered` is out of it by `time`.
-spec fn has_left(entered: Int, drive: Fraction, time: Int) -> Bool {
-  (time - (entered + 1)) * drive.denominator >= drive.numerator
-}
-
-proof fn leaves_in_time(entered: Int, stretch: Stretch, direction: Direction, time: Int) {
-  claim if time - (entered + 1) >= stretch.time_to_clear(direction) {
-    has_left(entered, stretch.driving_time(direction), time)
-  }
+spec fn has_left(entered: Int, lane: Stretch, direction: Direction, time: Int) -> Bool {
+  clears(lane, direction, time - (entered + 1))
 }
 
 // Of two opposing cars that enter a lane on green, one has left it before the other enters.
@@ -116,15 +110,11 @@ pub proof fn cars_never_meet_in_a_lane(
   require shows_green(road, plan, at, :outbound, outbound)
   require shows_green(road, plan, at, :inbound, inbound)
   claim if road.sites[at].lane is some(lane) {
-    has_left(outbound, lane.stretch.driving_time(:outbound), inbound)
-      or has_left(inbound, lane.stretch.driving_time(:inbound), outbound)
+    has_left(outbound, lane.stretch, :outbound, inbound)
+      or has_left(inbound, lane.stretch, :inbound, outbound)
   }
 
   all_reds_are_kept(road, plan, at, outbound, inbound)
-  if road.sites[at].lane is some(lane) {
-    leaves_in_time(outbound, lane.stretch, :outbound, inbound)
-    leaves_in_time(inbound, lane.stretch, :inbound, outbound)
-  }
 }
 
 // A car that sets off at any instant of a band, in any cycle, finds each signal green.

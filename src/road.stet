@@ -16,6 +16,8 @@ pub table Direction.opposite(self) -> Direction {
 pub data Both<T> { outbound: T, inbound: T }
 
 pub fn Both.get(self, direction: Direction) -> read T {
+  claim identical(result, if direction is :outbound { @outbound } else { @inbound })
+
   match direction {
     :outbound => @outbound
     :inbound => @inbound
@@ -32,10 +34,31 @@ pub data Stretch { length: Tenths, speed: Both<Tenths>, unit: SpeedUnit }
 // An exact time, in tenths of a second.
 pub data Fraction { numerator: Int, denominator: Int } where numerator > 0 and denominator > 0
 
+// Compares the stretch's length with how far a car gets in `tenths / parts` tenths of a second.
+// It's negative while the car is still on the stretch, and zero just as it reaches the end.
+//
+// The units are defined afresh here, so that a slip in the code's constants can't go unnoticed.
+pub spec fn overshoot(stretch: Stretch, direction: Direction, tenths: Int, parts: Int) -> Int {
+  millimeters_per_unit = match stretch.unit {
+    :kilometers_per_hour => 1000 * 1000
+    :miles_per_hour => 5280 * 12 * 254 / 10  // 5,280 feet of 12 inches of 25.4 mm
+  }
+
+  stretch.speed.get(direction) * millimeters_per_unit * tenths
+    - stretch.length * 1000 * (60 * 60 * 10) * parts
+}
+
+// Says whether a car at the stated speed drives the whole stretch within this many tenths.
+pub spec fn clears(stretch: Stretch, direction: Direction, tenths: Int) -> Bool {
+  overshoot(stretch, direction, tenths, 1) >= 0
+}
+
 const tenths_per_hour = 36_000
 const millimeters_per_meter = 1000
 
 pub fn Stretch.driving_time(self, direction: Direction) -> Fraction {
+  claim overshoot(self, direction, result.numerator, result.denominator) == 0
+
   Fraction {
     numerator: @length * millimeters_per_meter * tenths_per_hour,
     denominator: @speed.get(direction) * @unit.millimeters_per_hour,
@@ -44,6 +67,8 @@ pub fn Stretch.driving_time(self, direction: Direction) -> Fraction {
 
 // Returns the driving time, rounded up to a tenth of a second.
 pub fn Stretch.time_to_clear(self, direction: Direction) -> Int {
+  claim clears(self, direction, result) and not clears(self, direction, result - 1)
+
   time = @driving_time(direction)
   time.numerator.ceil_div(time.denominator)
 }
@@ -61,9 +86,17 @@ pub type Unworkable =
   | all_red_too_short(direction: Direction, needed: Int)
   | cycle_too_short(needed: Int)
 
-pub fn Site.is_workable(self, cycle: Tenths) -> Bool { @obstacle(cycle) is none }
+pub spec fn is_workable(site: Site, cycle: Int) -> Bool {
+  lane = site.lane else return site.green.outbound < cycle and site.green.inbound < cycle
+  clears(lane.stretch, :outbound, lane.all_red.outbound)
+    and clears(lane.stretch, :inbound, lane.all_red.inbound)
+    and site.green.outbound + site.green.inbound + lane.all_red.outbound + lane.all_red.inbound
+      <= cycle
+}
 
 fn Site.obstacle(self, cycle: Tenths) -> Unworkable? {
+  claim (result is none) == is_workable(self, cycle)
+
   lane = @lane else {
     return if max(@green.outbound, @green.inbound) < cycle { none } else { :never_red }
   }
@@ -84,14 +117,22 @@ pub type Road {
   pub readonly links: List<Stretch>,
 }
   claim @sites.size == @links.size + 1
-  claim every site in @sites { site.is_workable(@cycle) }
+  claim every site in @sites { is_workable(site, @cycle) }
 
 pub fn Road.new(cycle: Tenths, take first: Site) -> Road {
+  claim succeeds == is_workable(old first, cycle)
+  claim if succeeds { result.cycle == cycle and result.sites == [old first] }
+
   if first.obstacle(cycle) is some(obstacle) { fail obstacle }
   Road { cycle, sites: [first], links: [] }
 }
 
 pub fn Road.extend(edit self, link: Stretch, take site: Site) {
+  claim succeeds == is_workable(old site, @cycle) and @cycle == old @cycle
+  claim if succeeds {
+    @sites == old @sites + [old site] and @links == old @links + [link]
+  }
+
   if site.obstacle(@cycle) is some(obstacle) { fail obstacle }
   @links.push(link)
   @sites.push(site)
