@@ -140,3 +140,33 @@ pub proof fn a_car_in_a_band_meets_green(
   spec taken = arrival - rounded_down(departure)
   wrap_part(rounded_down(departure) - band.start, band.start + taken - offset, road.cycle)
 }
+
+// `lets_through` asks for no more than that, so "no plan is wider" leaves none out: in each tenth
+// that it wants green, one of the band's cars really does arrive.
+pub proof fn a_car_arrives_in_every_tenth(band: Band, drive: ExactTime, time: Int) {
+  spec departure = departure_to_arrive(time, band, drive)
+
+  require band.start >= 0, band.width > 0, drive.numerator >= 0, drive.denominator > 0
+  require band.start + rounded_down(drive) <= time < band.start + band.width + rounded_up(drive)
+
+  claim band.start <= rounded_down(departure) < band.start + band.width
+  claim rounded_down(travel.sum(departure, drive)) == time
+
+  if time > band.start + rounded_down(drive) {
+    prove band.start * drive.denominator <= departure.numerator
+    prove departure.numerator < (band.start + band.width) * drive.denominator
+    spec arrival = travel.sum(departure, drive)
+    prove arrival.numerator == time * arrival.denominator
+  }
+}
+
+spec fn departure_to_arrive(time: Int, band: Band, drive: ExactTime) -> ExactTime {
+  if time == band.start + rounded_down(drive) {
+    return ExactTime { numerator: band.start, denominator: 1 }
+  }
+
+  ExactTime {
+    numerator: time * drive.denominator - drive.numerator,
+    denominator: drive.denominator,
+  }
+}
