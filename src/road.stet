@@ -140,16 +140,37 @@ pub fn Road.extend(edit self, link: Stretch, take site: Site) {
 
 // Returns the site whose signal this direction's traffic meets first.
 pub fn Road.first_site(self, direction: Direction) -> read Site {
+  claim result == @sites[if direction is :outbound { 0 } else { @sites.size - 1 }]
+
   match direction {
     :outbound => @sites[0]
     :inbound => @sites[@sites.size - 1]
   }
 }
 
+// A signal stands beyond the links and lanes before its site. An inbound one is beyond its own
+// site's lane too.
+pub spec fn position(road: Road, at: Int, direction: Direction) -> Int {
+  if not (0 <= at < road.sites.size) { return 0 }
+  lanes = if direction is :inbound { at + 1 } else { at }
+  road.links[..at].sum(link => link.length) + road.sites[..lanes].sum(site => lane_length(site))
+}
+
+spec fn lane_length(site: Site) -> Int {
+  if site.lane is some(lane) { lane.stretch.length } else { 0 }
+}
+
 // Returns each signal's distance from the first outbound one.
 pub fn Road.positions(self) -> List<Both<Int>> {
+  claim result.size == @sites.size
+  claim every at, both in result {
+    both.outbound == position(self, at, :outbound) and both.inbound == position(self, at, :inbound)
+  }
+
   var found = List<Both<Int>>(), distance = 0
   for at, site in @sites {
+    invariant found.size == at and distance == position(self, at - 1, :inbound)
+
     if at > 0 { distance += @links[at - 1].length }
     near_end = distance
     if site.lane is some(lane) { distance += lane.stretch.length }

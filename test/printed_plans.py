@@ -7,6 +7,7 @@ import os
 import random
 import re
 import subprocess
+from collections import namedtuple
 from fractions import Fraction
 from math import ceil
 
@@ -14,6 +15,10 @@ DIRECTIONS = ["outbound", "inbound"]
 METERS_PER_SECOND = {"km/h": Fraction(1000, 3600), "mph": Fraction("1609.344") / 3600}
 TENTH = Fraction(1, 10)
 rng = random.Random(1)
+
+# `times` holds the driving time in each direction.
+Stretch = namedtuple("Stretch", "length times")
+NO_LANE = Stretch(0, [0, 0])
 
 
 def between(low, high):
@@ -25,31 +30,41 @@ def written(*numbers):
 
 
 def stretch(length, slowest, fastest):
-    """Returns a stretch's fields, and its driving time in each direction."""
+    """Returns a stretch's fields for the file, and the stretch."""
     unit = rng.choice(list(METERS_PER_SECOND))
     speeds = [between(slowest, fastest) for _ in DIRECTIONS]
     fields = f"length {written(length)} m, speed {written(*speeds)} {unit}"
-    return fields, [length / (speed * METERS_PER_SECOND[unit]) for speed in speeds]
+    return fields, Stretch(length, [length / (speed * METERS_PER_SECOND[unit]) for speed in speeds])
 
 
 def make_road(count, cycle, new_link, new_lane):
     lines, sites, links = [f"cycle: {written(cycle)} s"], [], []
     for at in range(count):
         if at > 0:
-            fields, times = new_link()
+            fields, link = new_link()
             lines.append(f"road: {fields}")
-            links.append(times)
+            links.append(link)
         green = [between(cycle / 5, cycle / 3) for _ in DIRECTIONS]
         if rng.random() < 0.5:
             lines.append(f"signal S{at}: green {written(*green)} s")
-            sites.append((green, [0, 0], None))
+            sites.append((green, NO_LANE, None))
         else:
-            fields, times = new_lane()
-            all_red = [ceil(time * 10) * TENTH + between(0, 1) for time in times]
+            fields, lane = new_lane()
+            all_red = [ceil(time * 10) * TENTH + between(0, 1) for time in lane.times]
             timings = f"green {written(*green)} s, all-red {written(*all_red)} s"
             lines.append(f"single-lane S{at}: {fields}, {timings}")
-            sites.append((green, times, all_red))
+            sites.append((green, lane, all_red))
     return "\n".join(lines), sites, links
+
+
+def positions(sites, links):
+    """Returns where each signal stands, with each site's outbound one before its inbound one."""
+    found, distance = [], 0
+    for at, (_, lane, _) in enumerate(sites):
+        distance += links[at - 1].length if at > 0 else 0
+        found += [distance, distance + lane.length]
+        distance += lane.length
+    return found
 
 
 def check_road(count, cycle, new_link, new_lane):
@@ -61,9 +76,9 @@ def check_road(count, cycle, new_link, new_lane):
         return False
     assert run.returncode == 0, run.stderr
 
-    table = re.findall(r"^S\d+ +(?:out|in)bound +\S+ +(.*)$", run.stdout, re.M)
+    table = re.findall(r"^S\d+ +(?:out|in)bound +(.*)$", run.stdout, re.M)
     rows = [[Fraction(cell) for cell in row.split()] for row in table]
-    assert len(rows) == 2 * count
+    assert [row[0] for row in rows] == positions(sites, links)
 
     for side, direction in enumerate(DIRECTIONS):
         summary = re.search(
@@ -77,9 +92,9 @@ def check_road(count, cycle, new_link, new_lane):
 
         arrival, front, back = start, set(), set()
         for at in order:
-            greens, crossing, all_red = sites[at]
-            offset, green, green_ends, *rest = rows[2 * at + side]
-            opposing = rows[2 * at + 1 - side][0]
+            greens, lane, all_red = sites[at]
+            _, offset, green, green_ends, *rest = rows[2 * at + side]
+            opposing = rows[2 * at + 1 - side][1]
             assert green == greens[side] and green_ends == (offset + green) % cycle
             if all_red:
                 assert rest == [(opposing - offset) % cycle - green] and rest[0] >= all_red[side]
@@ -94,7 +109,7 @@ def check_road(count, cycle, new_link, new_lane):
             if after < TENTH:
                 back.add(f"S{at}")
             if at != order[-1]:
-                arrival += crossing[side] + links[at - side][side]
+                arrival += lane.times[side] + links[at - side].times[side]
         assert (front, back) == (set(summary[5].split(", ")), set(summary[6].split(", ")))
     return True
 
