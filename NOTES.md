@@ -20,6 +20,7 @@
 - A band or a green includes the instant that it starts, and not the instant that it ends.
 - Time that a single lane's greens and all-reds leave over in the cycle lengthens its all-reds, in whichever split suits the bands. It never lengthens a green.
 - A site is refused if its greens and all-reds don't fit in the cycle, or if its green lasts the whole cycle.
+- A road with more than 1,000,000,000 sites is refused, so that its driving time fits in 64 bits.
 - If the total width is an odd number of tenths, the outbound band gets the extra one where its greens allow.
 - Where a band has room in a green, it's placed away from the edges. Where several plans are equally wide, one is printed, and the pinches are that plan's.
 - With no two-way band, no offsets are printed, not even for a one-way band.

@@ -5,6 +5,9 @@
 // The upper limit, a million whole units, is only there to keep products within 64 bits.
 pub type Tenths = Int where 1 <= it <= 10_000_000
 
+// Likewise, this keeps the time to drive a whole road within 64 bits.
+pub const max_sites = 1_000_000_000
+
 // Outbound traffic meets the sites in the order that they're listed.
 pub type Direction = outbound | inbound
 
@@ -80,11 +83,12 @@ pub data Lane { stretch: Stretch, all_red: Both<Tenths> }
 // turns. Without one, they stand side by side and turn green together.
 pub data Site { name: Text, green: Both<Tenths>, lane: Lane? = none }
 
-// The reasons why no offsets could make a site work.
+// The reasons why a site is refused.
 pub type Unworkable =
   | never_red
   | all_red_too_short(direction: Direction, needed: Int)
   | cycle_too_short(needed: Int)
+  | too_many_sites
 
 pub spec fn is_workable(site: Site, cycle: Int) -> Bool {
   lane = site.lane else return site.green.outbound < cycle and site.green.inbound < cycle
@@ -116,7 +120,7 @@ pub type Road {
   pub readonly sites: List<Site>,
   pub readonly links: List<Stretch>,
 }
-  claim @sites.size == @links.size + 1
+  claim @sites.size == @links.size + 1 and @sites.size <= max_sites
   claim every site in @sites { is_workable(site, @cycle) }
 
 pub fn Road.new(cycle: Tenths, take first: Site) -> Road {
@@ -128,12 +132,14 @@ pub fn Road.new(cycle: Tenths, take first: Site) -> Road {
 }
 
 pub fn Road.extend(edit self, link: Stretch, take site: Site) {
-  claim succeeds == is_workable(old site, @cycle) and @cycle == old @cycle
+  claim succeeds == (is_workable(old site, @cycle) and old @sites.size < max_sites)
+  claim @cycle == old @cycle
   claim if succeeds {
     @sites == old @sites + [old site] and @links == old @links + [link]
   }
 
   if site.obstacle(@cycle) is some(obstacle) { fail obstacle }
+  if @sites.size == max_sites { fail Unworkable.too_many_sites }
   @links.push(link)
   @sites.push(site)
 }

@@ -1,7 +1,7 @@
 // Reads the planner's description of a road. README.md gives the format.
 import unicode
 import ./numbers
-import ./road { Both, Lane, Road, Site, SpeedUnit, Stretch, Tenths, Unworkable }
+import ./road { Both, Lane, Road, Site, SpeedUnit, Stretch, Tenths, Unworkable, max_sites }
 
 // `line` is none if the mistake is something that the whole file lacks.
 pub data Mistake { line: Int?, message: Text }
@@ -99,6 +99,7 @@ fn explain(obstacle: Unworkable, name: Str) -> Text {
         + "or the last car is still in the lane"
     :cycle_too_short(needed) =>
       "the greens and all-reds at {name} need a cycle of at least {numbers.short(needed)} s"
+    :too_many_sites => "a road can't have more than {max_sites.with_commas()} sites"
   }
 }
 

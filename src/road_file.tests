@@ -87,6 +87,9 @@ test "says why a site can't work" {
     == "6: the greens and all-reds at Bridge need a cycle of at least 80.5 s"
 }
 
+// No test could build a road this long. The claims on Road.extend say when one is refused.
+expect explain(:too_many_sites, "A") == "a road can't have more than 1,000,000,000 sites"
+
 test "damaged input is read or refused, and never hangs" (position: u16, new_byte: u8?) {
   var input = copy sample.bytes
   index = Int(position) % input.size
