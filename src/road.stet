@@ -5,6 +5,9 @@
 // The upper limit, a million whole units, is only there to keep products within 64 bits.
 pub type Tenths = Int where 1 <= it <= 10_000_000
 
+// A part of a cycle, which may be empty.
+pub type Span = Int where 0 <= it <= 10_000_000
+
 // Likewise, this keeps the time to drive a whole road within 64 bits.
 pub const max_sites = 1_000_000_000
 
@@ -56,11 +59,15 @@ pub spec fn clears(stretch: Stretch, direction: Direction, tenths: Int) -> Bool 
   overshoot(stretch, direction, tenths, 1) >= 0
 }
 
+// The longest stretch takes 10,000 hours at the lowest speed.
+pub const longest_drive = 360_000_000
+
 const tenths_per_hour = 36_000
 const millimeters_per_meter = 1000
 
 pub fn Stretch.driving_time(self, direction: Direction) -> Fraction {
   claim overshoot(self, direction, result.numerator, result.denominator) == 0
+  claim result.numerator <= longest_drive * result.denominator
 
   Fraction {
     numerator: @length * millimeters_per_meter * tenths_per_hour,
@@ -71,6 +78,7 @@ pub fn Stretch.driving_time(self, direction: Direction) -> Fraction {
 // Returns the driving time, rounded up to a tenth of a second.
 pub fn Stretch.time_to_clear(self, direction: Direction) -> Int {
   claim clears(self, direction, result) and not clears(self, direction, result - 1)
+  claim 1 <= result <= longest_drive
 
   time = @driving_time(direction)
   time.numerator.ceil_div(time.denominator)
@@ -176,6 +184,7 @@ pub fn Road.positions(self) -> List<Both<Int>> {
   var found = List<Both<Int>>(), distance = 0
   for at, site in @sites {
     invariant found.size == at and distance == position(self, at - 1, :inbound)
+    invariant 0 <= distance <= at * 20_000_000
 
     if at > 0 { distance += @links[at - 1].length }
     near_end = distance

@@ -11,23 +11,30 @@
 // Going once around the cycle shows that they add up to `ideal_phase - phase`, modulo the cycle.
 // That sum, the site's *loss*, comes out of the room that it has for the two bands together. The
 // best phase makes some site's loss zero, so only one phase per site has to be tried.
+must not panic
+
 part proofs/solver
 
 import ./clock { wrap_part, wrap_small, wrapped }
 import ./plans { Band, Plan, is_as_wide, is_green_wave }
-import ./road { Both, Direction, Road, Site, Tenths }
-import ./travel { Arrival, ExactTime, exact_time, rounded_down, rounded_up }
+import ./road { Both, Direction, Road, Site, Span, Tenths, is_workable }
+import ./travel { Arrival, ExactTime, JourneyTime, exact_time, rounded_down, rounded_up }
+
+// A phase isn't wrapped, but it stays well within 64 bits.
+type Phase = Int where -(1 << 61) <= it <= 1 << 61
 
 // What one site allows. Its *lag* is the time from the start of its outbound green to the start of
 // its inbound green.
 data Gate {
-  arrival: Both<Int>,  // rounded down
-  usable: Both<Int>,   // the green, less a tenth if the arrival falls between two tenths
-  longest_lag: Int,
-  spare: Int,  // how much shorter the lag may be
+  arrival: Both<JourneyTime>,  // rounded down
+  usable: Both<Span>,          // the green, less a tenth if the arrival falls between two tenths
+  longest_lag: Span,
+  spare: Span,  // how much shorter the lag may be
 }
 
 fn Gate.new(site: Site, arrival: Both<Arrival>, cycle: Tenths) -> Gate {
+  proved require is_workable(site, cycle)
+
   var longest_lag = 0, shortest_lag = 0
   if site.lane is some(lane) {
     shortest_lag = site.green.outbound + lane.all_red.outbound
@@ -47,14 +54,15 @@ fn Gate.new(site: Site, arrival: Both<Arrival>, cycle: Tenths) -> Gate {
 
 fn Gate.room(self) -> Int { @usable.outbound + @usable.inbound + @spare }
 
-fn Gate.ideal_phase(self) -> Int {
+fn Gate.ideal_phase(self) -> Phase {
   @arrival.outbound + @longest_lag + @usable.inbound - @arrival.inbound
 }
 
-fn Gate.loss(self, phase: Int, cycle: Tenths) -> Int { (@ideal_phase() - phase).floor_mod(cycle) }
+fn Gate.loss(self, phase: Phase, cycle: Tenths) -> Int { (@ideal_phase() - phase).floor_mod(cycle) }
 
 // Returns the largest total of the two widths that every gate has room for at this phase.
-fn capacity(gates: [Gate], phase: Int, cycle: Tenths) -> Int {
+fn capacity(gates: [Gate], phase: Phase, cycle: Tenths) -> Int {
+  require gates.size > 0
   claim has_room(gates, phase, result, cycle) and not has_room(gates, phase, result + 1, cycle)
 
   var least = gates[0].room() - gates[0].loss(phase, cycle)
@@ -62,9 +70,10 @@ fn capacity(gates: [Gate], phase: Int, cycle: Tenths) -> Int {
   least
 }
 
-data Alignment { phase: Int, capacity: Int }
+data Alignment { phase: Phase, capacity: Int }
 
 fn best_alignment(gates: [Gate], cycle: Tenths) -> Alignment {
+  require gates.size > 0
   claim has_room(gates, result.phase, result.capacity, cycle)
   claim fits_no_ideal_phase(gates, result.capacity + 1, cycle)
 
@@ -82,7 +91,8 @@ fn best_alignment(gates: [Gate], cycle: Tenths) -> Alignment {
   best
 }
 
-fn narrowest_green(gates: [Gate], direction: Direction) -> Int {
+fn narrowest_green(gates: [Gate], direction: Direction) -> Span {
+  require gates.size > 0
   claim every gate in gates { result <= gate.usable.get(direction) }
   claim any gate in gates { result == gate.usable.get(direction) }
 
@@ -92,18 +102,20 @@ fn narrowest_green(gates: [Gate], direction: Direction) -> Int {
 }
 
 // Shares out as much of `available` as the limits allow, as evenly as they allow.
-fn share(available: Int, limit: Both<Int>) -> Both<Int> {
+fn share(available: Int, limit: Both<Span>) -> Both<Span> {
+  require available >= 0
+
   total = min(available, limit.outbound + limit.inbound)
   outbound = (total - total / 2).clamp(total - limit.inbound, limit.outbound)
   Both { outbound, inbound: total - outbound }
 }
 
 // `lead` is the time from the start of a site's outbound green to the band's arrival.
-data Setting { lead: Int, lag: Int }
+data Setting { lead: Span, lag: Span }
 
 // Spreads the loss so that each band is as near to the middle of its green as it can be. A band
 // then touches the edge of a green only where it has no room to move.
-fn Gate.setting(self, phase: Int, widths: Both<Int>, cycle: Tenths) -> Setting {
+fn Gate.setting(self, phase: Phase, widths: Both<Span>, cycle: Tenths) -> Setting {
   proved require can_hold(self, phase, widths, cycle)
   claim suits(self, result, phase, widths, cycle)
 
@@ -124,7 +136,8 @@ fn Gate.setting(self, phase: Int, widths: Both<Int>, cycle: Tenths) -> Setting {
 }
 
 // Starts the clock when the first outbound signal turns green.
-fn lay_out(gates: [Gate], phase: Int, widths: Both<Int>, cycle: Tenths) -> Plan {
+fn lay_out(gates: [Gate], phase: Phase, widths: Both<Span>, cycle: Tenths) -> Plan {
+  require gates.size > 0
   proved require every gate in gates { can_hold(gate, phase, widths, cycle) }
   claim result.bands.outbound.width == widths.outbound
   claim result.bands.inbound.width == widths.inbound
@@ -169,13 +182,14 @@ pub fn solve(road: Road) -> Plan? {
     inbound: narrowest_green(gates, :inbound),
   }
 
-  widths = share(best.capacity, limit)
   prove every other: Plan {
     if is_green_wave(road, other) { is_within(other, limit, best.capacity) }
   } by {
     nothing_is_wider(road, gates, other, limit, best.capacity)
   }
 
+  if best.capacity < 2 { return none }
+  widths = share(best.capacity, limit)
   if widths.outbound < 1 or widths.inbound < 1 { return none }
 
   // If short greens leave some of the capacity unused, a range of phases works. Take its middle.

@@ -2,12 +2,16 @@
 //
 // Driving times are added as exact fractions, so that rounding can't build up along the road.
 import big { Nat }
-import ./road { Both, Direction, Fraction, Road, Site }
+import ./road { Both, Direction, Fraction, Road, Site, longest_drive, max_sites }
+
+// Each site comes with at most a link and a lane.
+pub const longest_journey = 2 * max_sites * longest_drive
+
+pub type JourneyTime = Int where 0 <= it <= longest_journey
 
 // The time from the first signal that a car meets to a later one, in tenths of a second, rounded
 // down and rounded up.
-pub data Arrival { earliest: Int, latest: Int }
-  where 0 <= earliest <= latest, latest - earliest <= 1
+pub data Arrival { earliest: JourneyTime, latest: JourneyTime } where 0 <= latest - earliest <= 1
 
 pub fn Arrival.uncertainty(self) -> Int { @latest - @earliest }
 
@@ -21,8 +25,20 @@ pub spec fn sum(a: ExactTime, b: ExactTime) -> ExactTime {
   }
 }
 
+spec fn exactly(time: Fraction) -> ExactTime {
+  ExactTime { numerator: time.numerator, denominator: time.denominator }
+}
+
 spec fn plus(time: ExactTime, more: Fraction) -> ExactTime {
-  sum(time, ExactTime { numerator: more.numerator, denominator: more.denominator })
+  claim if time.numerator >= 0
+      and time.denominator > 0
+      and more.numerator <= longest_drive * more.denominator {
+    rounded_down(result) <= rounded_down(time) + longest_drive
+  } by {
+    rounding_a_sum(time, exactly(more))
+  }
+
+  sum(time, exactly(more))
 }
 
 spec fn through(time: ExactTime, site: Site, direction: Direction) -> ExactTime {
@@ -32,6 +48,7 @@ spec fn through(time: ExactTime, site: Site, direction: Direction) -> ExactTime 
 // The time to drive from the first outbound signal to the one at site `at`.
 spec fn outbound_time(road: Road, at: Int) -> ExactTime {
   claim result.numerator >= 0 and result.denominator > 0
+  claim if at >= 0 { rounded_down(result) <= 2 * at * longest_drive }
 
   if not (0 < at < road.sites.size) { return ExactTime { numerator: 0, denominator: 1 } }
   leaving = through(outbound_time(road, at - 1), road.sites[at - 1], :outbound)
@@ -41,6 +58,10 @@ spec fn outbound_time(road: Road, at: Int) -> ExactTime {
 // The time to drive from the first inbound signal, at the last site, to the one at site `at`.
 spec fn inbound_time(road: Road, at: Int) -> ExactTime {
   claim result.numerator >= 0 and result.denominator > 0
+  claim if at < road.sites.size {
+    rounded_down(result) <= 2 * (road.sites.size - 1 - at) * longest_drive
+  }
+
   decreases road.sites.size - at
 
   if not (0 <= at < road.sites.size - 1) { return ExactTime { numerator: 0, denominator: 1 } }
@@ -103,10 +124,11 @@ fn Stopwatch.drive_through(edit self, site: Site, direction: Direction) {
 }
 
 fn Stopwatch.arrival(self) -> Arrival {
+  proved require reading(self).denominator > 0, rounded_down(reading(self)) < longest_journey
   claim is_rounding_of(result, reading(self))
 
   division = @numerator.div_rem(@denominator) else panic("no speed is zero")
-  earliest = Int(division.quotient.to_u64() else panic("no road takes billions of years to drive"))
+  earliest = Int(division.quotient.to_u64() else panic("no journey is that long"))
   Arrival { earliest, latest: if division.remainder.is_zero() { earliest } else { earliest + 1 } }
 }
 

@@ -142,14 +142,14 @@ spec fn has_room(gates: [Gate], phase: Int, total: Int, cycle: Int) -> Bool {
   every gate in gates { total <= room_at(gate, phase, cycle) }
 }
 
-spec fn can_hold(gate: Gate, phase: Int, widths: Both<Int>, cycle: Int) -> Bool {
+spec fn can_hold(gate: Gate, phase: Int, widths: Both<Span>, cycle: Int) -> Bool {
   0 <= gate.spare <= gate.longest_lag < cycle
     and widths.outbound <= gate.usable.outbound
     and widths.inbound <= gate.usable.inbound
     and widths.outbound + widths.inbound <= room_at(gate, phase, cycle)
 }
 
-spec fn suits(gate: Gate, setting: Setting, phase: Int, widths: Both<Int>, cycle: Int) -> Bool {
+spec fn suits(gate: Gate, setting: Setting, phase: Int, widths: Both<Span>, cycle: Int) -> Bool {
   inbound_arrives = phase - widths.inbound + gate.arrival.inbound
   inbound_green = gate.arrival.outbound - setting.lead + setting.lag
   0 <= setting.lead <= gate.usable.outbound - widths.outbound
@@ -161,7 +161,7 @@ proof fn setting_is_admitted(
   gate: Gate,
   setting: Setting,
   phase: Int,
-  widths: Both<Int>,
+  widths: Both<Span>,
   offsets: Both<Int>,
   bands: Both<Band>,
   cycle: Int,
@@ -246,13 +246,13 @@ proof fn only_ideal_phases_matter(gates: [Gate], phase: Int, total: Int, cycle: 
   }
 }
 
-spec fn is_within(plan: Plan, limit: Both<Int>, total: Int) -> Bool {
+spec fn is_within(plan: Plan, limit: Both<Span>, total: Int) -> Bool {
   0 < plan.bands.outbound.width <= limit.outbound
     and 0 < plan.bands.inbound.width <= limit.inbound
     and plan.bands.outbound.width + plan.bands.inbound.width <= total
 }
 
-proof fn nothing_is_wider(road: Road, gates: [Gate], other: Plan, limit: Both<Int>, total: Int) {
+proof fn nothing_is_wider(road: Road, gates: [Gate], other: Plan, limit: Both<Span>, total: Int) {
   require are_gates_of(gates, road), fits_no_ideal_phase(gates, total + 1, road.cycle)
   require any gate in gates { limit.outbound == gate.usable.outbound }
   require any gate in gates { limit.inbound == gate.usable.inbound }
