@@ -71,6 +71,20 @@ pub spec fn is_green_wave(road: Road, plan: Plan) -> Bool {
   is_safe(road, plan) and has_band(road, plan, :outbound) and has_band(road, plan, :inbound)
 }
 
+// Every time in the plan is one that the shared clock can show.
+pub spec fn is_on_the_clock(road: Road, plan: Plan) -> Bool {
+  plan.offsets.size == road.sites.size
+    and (every both in plan.offsets {
+      0 <= both.outbound < road.cycle and 0 <= both.inbound < road.cycle
+    })
+    and fits_in_a_cycle(plan.bands.outbound, road.cycle)
+    and fits_in_a_cycle(plan.bands.inbound, road.cycle)
+}
+
+spec fn fits_in_a_cycle(band: Band, cycle: Int) -> Bool {
+  0 <= band.start < cycle and 0 < band.width < cycle
+}
+
 // Neither the two bands together nor the narrower one is wider in `other`.
 pub spec fn is_as_wide(plan: Plan, other: Plan) -> Bool {
   ours = plan.bands
@@ -78,6 +92,25 @@ pub spec fn is_as_wide(plan: Plan, other: Plan) -> Bool {
   ours.outbound.width + ours.inbound.width >= theirs.outbound.width + theirs.inbound.width
     and min(ours.outbound.width, ours.inbound.width)
       >= min(theirs.outbound.width, theirs.inbound.width)
+}
+
+// A band gets through a signal just when it lies within one green, since every signal turns red.
+pub proof fn within_one_green(band: Band, drive: ExactTime, offset: Int, green: Int, cycle: Int) {
+  spec first = band.start + rounded_down(drive)
+  spec end = band.start + band.width + rounded_up(drive)
+  spec lead = wrapped(first - offset, cycle)
+
+  require band.width > 0, 0 < green < cycle
+
+  claim lets_through(band, drive, offset, green, cycle) == (lead + end - first <= green)
+
+  if lead + end - first > green {
+    spec wait = max(0, green - lead)
+    wrap_part(first - offset, wait, cycle)
+
+    // This is when the first car is stopped.
+    prove not is_green(first + wait, offset, green, cycle)
+  }
 }
 
 // What those rules mean for the cars.

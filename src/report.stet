@@ -3,7 +3,7 @@ import unicode
 import ./chart
 import ./numbers { fixed, short }
 import ./pinches
-import ./plans { Plan }
+import ./plans { Plan, has_band, is_green_wave, is_on_the_clock }
 import ./road { Direction, Road }
 
 pub const no_band = """
@@ -13,6 +13,8 @@ pub const no_band = """
   """
 
 pub fn describe(road: Road, plan: Plan) -> Text {
+  proved require is_on_the_clock(road, plan), is_green_wave(road, plan)
+
   sections = [
     "Cycle: {short(road.cycle)} s. Times are in seconds on the clock that the signals share.\n",
     offset_table(road, plan),
@@ -55,6 +57,8 @@ fn offset_table(road: Road, plan: Plan) -> Text {
 }
 
 fn band_summary(road: Road, plan: Plan, direction: Direction) -> Text {
+  proved require is_on_the_clock(road, plan), has_band(road, plan, direction)
+
   band = plan.bands.get(direction)
   times = "from {fixed(band.start)} until {fixed((band.start + band.width) % road.cycle)}"
   first = road.first_site(direction).name

@@ -16,7 +16,7 @@ must not panic
 part proofs/solver
 
 import ./clock { wrap_part, wrap_small, wrapped }
-import ./plans { Band, Plan, is_as_wide, is_green_wave }
+import ./plans { Band, Plan, is_as_wide, is_green_wave, is_on_the_clock }
 import ./road { Both, Direction, Road, Site, Span, Tenths, is_workable }
 import ./travel { Arrival, ExactTime, JourneyTime, exact_time, rounded_down, rounded_up }
 
@@ -142,6 +142,8 @@ fn lay_out(gates: [Gate], phase: Phase, widths: Both<Span>, cycle: Tenths) -> Pl
   claim result.bands.outbound.width == widths.outbound
   claim result.bands.inbound.width == widths.inbound
   claim all_admit(gates, result, cycle)
+  claim every both in result.offsets { 0 <= both.outbound < cycle and 0 <= both.inbound < cycle }
+  claim if gates[0].arrival.outbound == 0 { result.offsets[0].outbound == 0 }
 
   outbound_start = gates[0].setting(phase, widths, cycle).lead
   inbound_start = (outbound_start + phase - widths.inbound).floor_mod(cycle)
@@ -171,6 +173,10 @@ fn gates_of(road: Road) -> List<Gate> {
 // Returns none if there's no two-way band.
 pub fn solve(road: Road) -> Plan? {
   claim if result is some(plan) { is_green_wave(road, plan) }
+  claim if result is some(plan) {
+    is_on_the_clock(road, plan) and plan.offsets[0].outbound == 0
+  }
+
   claim every other: Plan {
     if is_green_wave(road, other) { result is some(plan) and is_as_wide(plan, other) }
   }

@@ -49,25 +49,6 @@ spec fn all_admit(gates: [Gate], plan: Plan, cycle: Int) -> Bool {
     and every at, gate in gates { admits(gate, plan.offsets[at], plan.bands, cycle) }
 }
 
-// A band gets through a signal just when it lies within one green, since every signal turns red.
-proof fn within_one_green(band: Band, drive: ExactTime, offset: Int, green: Int, cycle: Int) {
-  spec first = band.start + rounded_down(drive)
-  spec end = band.start + band.width + rounded_up(drive)
-  spec lead = lead_of(band, rounded_down(drive), offset, cycle)
-
-  require band.width > 0, 0 < green < cycle
-
-  claim plans.lets_through(band, drive, offset, green, cycle) == (lead + end - first <= green)
-
-  if lead + end - first > green {
-    spec wait = max(0, green - lead)
-    wrap_part(first - offset, wait, cycle)
-
-    // This is when the first car is stopped.
-    prove not plans.is_green(first + wait, offset, green, cycle)
-  }
-}
-
 spec fn site_passes(road: Road, plan: Plan, at: Int, direction: Direction) -> Bool {
   0 <= at < road.sites.size
     and at < plan.offsets.size
@@ -90,7 +71,7 @@ proof fn gate_decides(road: Road, gate: Gate, plan: Plan, at: Int) {
 
   spec offsets = plan.offsets[at]
   spec green = road.sites[at].green
-  within_one_green(
+  plans.within_one_green(
     plan.bands.outbound,
     exact_time(road, at, :outbound),
     offsets.outbound,
@@ -99,7 +80,7 @@ proof fn gate_decides(road: Road, gate: Gate, plan: Plan, at: Int) {
   )
 
   // The same goes for the inbound band.
-  within_one_green(
+  plans.within_one_green(
     plan.bands.inbound,
     exact_time(road, at, :inbound),
     offsets.inbound,
