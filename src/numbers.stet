@@ -3,12 +3,36 @@ import ./road { Tenths }
 
 type OnePlace = Decimal(1)
 
-pub fn parse(text: Str) -> Tenths? { Tenths.of((try OnePlace.read(text)).units) }
+// The whole units, a point, and the digit for the tenths.
+pub spec fn fixed_text(tenths: Int) -> [u8] {
+  signed_decimal(tenths / 10) + "." + signed_decimal(tenths % 10)
+}
+
+// The same, but a whole number has no point.
+pub spec fn short_text(tenths: Int) -> [u8] {
+  if tenths % 10 == 0 { signed_decimal(tenths / 10) } else { fixed_text(tenths) }
+}
+
+pub fn parse(text: Str) -> Tenths? {
+  claim every tenths: Tenths {
+    if text == fixed_text(tenths) { result == tenths }
+  }
+
+  Tenths.of((try OnePlace.read(text)).units)
+}
 
 // Always has the decimal place, so that a column lines up.
-pub fn fixed(tenths: Int) -> Text { OnePlace.units(tenths).text() }
+pub fn fixed(tenths: Int) -> Text {
+  claim if tenths >= 0 { result == fixed_text(tenths) }
 
-pub fn short(tenths: Int) -> Text { fixed(tenths).without_trailing_zeros() }
+  OnePlace.units(tenths).text()
+}
+
+pub fn short(tenths: Int) -> Text {
+  claim if tenths >= 0 { result == short_text(tenths) }
+
+  if tenths % 10 == 0 { "{tenths / 10}" } else { fixed(tenths) }
+}
 
 expect parse("12.5") == 125 and parse("0.1") == 1 and parse("1000000") == 10_000_000
 expect ["", "0", "-3", "1.25", "1000000.1", "ten"].all(text => parse(text) is none)

@@ -1,16 +1,21 @@
 // Writes a plan out for the planner.
 import unicode
 import ./chart
-import ./numbers { fixed, short }
+import ./clock { wrap_part, wrapped }
+import ./numbers { fixed, fixed_text, short, short_text }
 import ./pinches
-import ./plans { Plan, has_band, is_green_wave, is_on_the_clock }
-import ./road { Direction, Road }
+import ./plans { Plan, has_band, is_green_wave, is_on_the_clock, is_safe }
+import ./road { Direction, Road, position }
 
 pub const no_band = """
   No two-way band: no safe offsets let cars through in both directions without stopping.
   Try another cycle, longer greens or other speeds.
 
   """
+
+const headings: List<Text> = [
+  "Signal", "Traffic", "At (m)", "Offset", "Green", "Green ends", "Then all-red",
+]
 
 pub fn describe(road: Road, plan: Plan) -> Text {
   proved require is_on_the_clock(road, plan), is_green_wave(road, plan)
@@ -27,33 +32,99 @@ pub fn describe(road: Road, plan: Plan) -> Text {
 }
 
 fn offset_table(road: Road, plan: Plan) -> Text {
-  var rows: List<List<Text>> = [
-    ["Signal", "Traffic", "At (m)", "Offset", "Green", "Green ends", "Then all-red"],
-  ]
-  positions = road.positions()
-  for at, site in road.sites {
-    for direction in Direction.all {
-      offset = plan.offsets[at].get(direction)
-      green = site.green.get(direction)
-      green_ends = (offset + green) % road.cycle
-      var row: List<Text> = [
-        site.name,
-        direction.name,
-        short(positions[at].get(direction)),
-        fixed(offset),
-        fixed(green),
-        fixed(green_ends),
-      ]
-      if site.lane is not none {
-        opposing_green = plan.offsets[at].get(direction.opposite())
-        row.push(fixed((opposing_green - green_ends).floor_mod(road.cycle)))
-      }
+  proved require is_on_the_clock(road, plan), is_safe(road, plan)
 
-      rows.push(row)
+  unicode.format_table(table_cells(road, plan), [
+    :left,
+    :left,
+    :right,
+    :right,
+    :right,
+    :right,
+    :right,
+  ])
+}
+
+// Says whether a row of the table is right for the signal at site `at` that faces `direction`.
+spec fn is_row_for(row: [Text], road: Road, plan: Plan, at: Int, direction: Direction) -> Bool {
+  if not (0 <= at < road.sites.size and at < plan.offsets.size) { return false }
+  site = road.sites[at]
+  offset = plan.offsets[at].get(direction)
+  green = site.green.get(direction)
+  opposing_offset = plan.offsets[at].outbound + plan.offsets[at].inbound - offset
+  all_red = wrapped(opposing_offset - offset, road.cycle) - green
+  row.size == (if site.lane is none { 6 } else { 7 })
+    and row[0] == site.name
+    and row[1] == direction.name
+    and row[2] == short_text(position(road, at, direction))
+    and row[3] == fixed_text(offset)
+    and row[4] == fixed_text(green)
+    and row[5] == fixed_text(wrapped(offset + green, road.cycle))
+    and if site.lane is some(lane) {
+      row[6] == fixed_text(all_red) and all_red >= lane.all_red.get(direction)
+    } else {
+      true
     }
+}
+
+fn table_cells(road: Road, plan: Plan) -> List<List<Text>> {
+  proved require is_on_the_clock(road, plan), is_safe(road, plan)
+  claim result.size == 1 + 2 * road.sites.size and result[0] == headings
+  claim every at in 0..road.sites.size {
+    is_row_for(result[1 + 2 * at], road, plan, at, :outbound)
+      and is_row_for(result[2 + 2 * at], road, plan, at, :inbound)
   }
 
-  unicode.format_table(rows, [:left, :left, :right, :right, :right, :right, :right])
+  var rows: List<List<Text>> = [headings]
+  for at, positions in road.positions() {
+    invariant rows.size == 1 + 2 * at and rows[0] == headings
+    invariant every done in 0..at {
+      is_row_for(rows[1 + 2 * done], road, plan, done, :outbound)
+        and is_row_for(rows[2 + 2 * done], road, plan, done, :inbound)
+    }
+
+    rows.push(table_row(road, plan, at, :outbound, positions.outbound))
+    rows.push(table_row(road, plan, at, :inbound, positions.inbound))
+  }
+
+  rows
+}
+
+fn table_row(road: Road, plan: Plan, at: Size, direction: Direction, distance: Int) -> List<Text> {
+  proved require is_on_the_clock(road, plan), is_safe(road, plan), at < road.sites.size
+  proved require distance == position(road, at, direction)
+  claim is_row_for(result, road, plan, at, direction)
+
+  site = road.sites[at]
+  offset = plan.offsets[at].get(direction)
+  green = site.green.get(direction)
+  green_ends = (offset + green) % road.cycle
+  var row: List<Text> = [
+    site.name,
+    direction.name,
+    short(distance),
+    fixed(offset),
+    fixed(green),
+    fixed(green_ends),
+  ]
+  if site.lane is not none {
+    opposing_green = plan.offsets[at].get(direction.opposite())
+    proof all_red_follows_green(offset, green, opposing_green, road.cycle)
+    row.push(fixed((opposing_green - green_ends).floor_mod(road.cycle)))
+  }
+
+  row
+}
+
+proof fn all_red_follows_green(offset: Int, green: Int, opposing: Int, cycle: Int) {
+  spec lag = wrapped(opposing - offset, cycle)
+
+  require cycle > 0, 0 <= green <= lag
+
+  claim wrapped(opposing - wrapped(offset + green, cycle), cycle) == lag - green
+
+  wrap_part(offset + green, opposing, cycle)
+  wrap_part(opposing - offset, -green, cycle)
 }
 
 fn band_summary(road: Road, plan: Plan, direction: Direction) -> Text {
