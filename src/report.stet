@@ -3,7 +3,7 @@ import unicode
 import ./chart
 import ./clock { wrap_part, wrapped }
 import ./numbers { fixed, fixed_text, short, short_text }
-import ./pinches
+import ./pinches { pinches_back, pinches_front }
 import ./plans { Plan, has_band, is_green_wave, is_on_the_clock, is_safe }
 import ./road { Direction, Road, position }
 
@@ -127,8 +127,32 @@ proof fn all_red_follows_green(offset: Int, green: Int, opposing: Int, cycle: In
   wrap_part(opposing - offset, -green, cycle)
 }
 
+spec fn summary_text(road: Road, plan: Plan, direction: Direction) -> [u8] {
+  band = plan.bands.get(direction)
+  first = road.sites[if direction is :outbound { 0 } else { road.sites.size - 1 }]
+  sites = range_list(0, road.sites.size)
+  front = sites.filter(at => pinches_front(road, plan, direction, at))
+  back = sites.filter(at => pinches_back(road, plan, direction, at))
+  "The "
+    + direction.name
+    + " band is "
+    + fixed_text(band.width)
+    + " s wide, and passes "
+    + first.name
+    + " from "
+    + fixed_text(band.start)
+    + " until "
+    + fixed_text(wrapped(band.start + band.width, road.cycle))
+    + ".\n  Pinched at the front by: "
+    + names_text(road, front)
+    + "\n  Pinched at the back by:  "
+    + names_text(road, back)
+    + "\n"
+}
+
 fn band_summary(road: Road, plan: Plan, direction: Direction) -> Text {
   proved require is_on_the_clock(road, plan), has_band(road, plan, direction)
+  claim result == summary_text(road, plan, direction)
 
   band = plan.bands.get(direction)
   times = "from {fixed(band.start)} until {fixed((band.start + band.width) % road.cycle)}"
@@ -142,4 +166,17 @@ fn band_summary(road: Road, plan: Plan, direction: Direction) -> Text {
     """
 }
 
-fn names(road: Road, sites: [Size]) -> Text { sites.map(at => road.sites[at].name).join(", ") }
+spec fn names_text(road: Road, sites: [Int]) -> [u8] {
+  sites.map(at => name_of(road, at)).join(", ")
+}
+
+spec fn name_of(road: Road, at: Int) -> [u8] {
+  if 0 <= at < road.sites.size { road.sites[at].name } else { [] }
+}
+
+fn names(road: Road, sites: [Size]) -> Text {
+  proved require every at in sites { at < road.sites.size }
+  claim result == names_text(road, sites)
+
+  sites.map(at => road.sites[at].name).join(", ")
+}
