@@ -3,6 +3,7 @@ import cli
 import io
 import system
 import ./report
+import ./road { Road }
 import ./road_file { Mistake }
 import ./solver
 
@@ -35,7 +36,30 @@ fn print(text: Str, exit_code: u8) -> u8 {
   exit_code
 }
 
+fn print_plan(road: Road) -> u8 {
+  claim result == 0 or result == 1 or result == 3
+  claim if result == 0 {
+    solver.solve(road) is some(plan) and io.printed() == report.describe(road, plan)
+  }
+
+  claim if result == 1 {
+    solver.solve(road) is none and io.printed() == report.no_band
+  }
+
+  plan = solver.solve(road) else return print(report.no_band, 1)
+  print(report.describe(road, plan), 0)
+}
+
 fn main() -> u8 {
+  // Apart from the help, all that's printed is the one answer for the road that was read.
+  claim never uses Stdout except [print_plan, cli.read, cli.report]
+  claim print_plan.calls.size <= 1
+  claim before print_plan(road) {
+    any road_file.parse(_) returned parsed { parsed == road }
+  }
+
+  claim every print_plan(_) returned exit_code { result == exit_code }
+
   options = cli.read<Options>("greenwave") catch e { return cli.report(e) }
   road = road_file.parse(read_input(options.file)) catch e {
     return match e {
@@ -45,6 +69,5 @@ fn main() -> u8 {
     }
   }
 
-  plan = solver.solve(road) else return print(report.no_band, 1)
-  print(report.describe(road, plan), 0)
+  print_plan(road)
 }

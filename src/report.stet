@@ -13,36 +13,39 @@ pub const no_band = """
 
   """
 
+const clock_note = "Times are in seconds on the clock that the signals share."
+
 const headings: List<Text> = [
   "Signal", "Traffic", "At (m)", "Offset", "Green", "Green ends", "Then all-red",
 ]
 
+const alignments: List<unicode.Align> = [:left, :left, :right, :right, :right, :right, :right]
+
 pub fn describe(road: Road, plan: Plan) -> Text {
   proved require is_on_the_clock(road, plan), is_green_wave(road, plan)
+  claim result
+    == "Cycle: "
+      + short_text(road.cycle)
+      + " s. "
+      + clock_note
+      + "\n\n"
+      + unicode.format_table(table_cells(road, plan), alignments)
+      + "\n"
+      + chart.draw(road, plan)
+      + "\n"
+      + summary_text(road, plan, :outbound)
+      + "\n"
+      + summary_text(road, plan, :inbound)
 
   sections = [
-    "Cycle: {short(road.cycle)} s. Times are in seconds on the clock that the signals share.\n",
-    offset_table(road, plan),
+    "Cycle: {short(road.cycle)} s. {clock_note}\n",
+    unicode.format_table(table_cells(road, plan), alignments),
     chart.draw(road, plan),
     band_summary(road, plan, :outbound),
     band_summary(road, plan, :inbound),
   ]
 
   sections.join("\n")
-}
-
-fn offset_table(road: Road, plan: Plan) -> Text {
-  proved require is_on_the_clock(road, plan), is_safe(road, plan)
-
-  unicode.format_table(table_cells(road, plan), [
-    :left,
-    :left,
-    :right,
-    :right,
-    :right,
-    :right,
-    :right,
-  ])
 }
 
 // Says whether a row of the table is right for the signal at site `at` that faces `direction`.
