@@ -9,7 +9,6 @@ import ./travel
 
 const columns_per_cycle = 32
 const columns = 2 * columns_per_cycle
-const columns_per_label = 8
 
 // The road is scaled to about this height. Every stretch gets a row, however short it is.
 const road_rows = 28
@@ -56,6 +55,8 @@ pub fn draw(road: Road, plan: Plan) -> Text {
 }
 
 fn Canvas.time_axis(self) -> Text {
+  // A label such as 249999.9 would fill eight columns, and run into the next.
+  columns_per_label = if @cycle > 1_000_000 { 16 } else { 8 }
   var axis = " "
   for column in 0..columns by columns_per_label {
     axis += short(@instant(column)).pad_end(columns_per_label)

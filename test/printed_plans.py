@@ -1,5 +1,5 @@
 #!/usr/bin/env python3
-"""Checks what the built program prints against the rules, in exact fractions.
+"""Checks what the built program prints against the rules, in exact fractions, chart and all.
 
 It tries roads of a realistic size, and then a very long one with numbers at their limits.
 """
@@ -7,9 +7,9 @@ import os
 import random
 import re
 import subprocess
-from collections import namedtuple
+from collections import deque, namedtuple
 from fractions import Fraction
-from math import ceil
+from math import ceil, floor
 
 DIRECTIONS = ["outbound", "inbound"]
 METERS_PER_SECOND = {"km/h": Fraction(1000, 3600), "mph": Fraction("1609.344") / 3600}
@@ -45,6 +45,8 @@ def make_road(count, cycle, new_link, new_lane):
             lines.append(f"road: {fields}")
             links.append(link)
         green = [between(cycle / 5, cycle / 3) for _ in DIRECTIONS]
+        if rng.random() < 0.25:
+            green[1] = green[0]
         if rng.random() < 0.5:
             lines.append(f"signal S{at}: green {written(*green)} s")
             sites.append((green, NO_LANE, None))
@@ -67,6 +69,92 @@ def positions(sites, links):
     return found
 
 
+def arrivals(sites, links, side):
+    """Returns the time to drive from this direction's first signal to each site's."""
+    order = range(len(sites)) if side == 0 else range(len(sites) - 1, -1, -1)
+    found, time = {}, 0
+    for at in order:
+        found[at] = time
+        if at != order[-1]:
+            time += sites[at][1].times[side] + links[at - side].times[side]
+    return found
+
+
+class Chart:
+    """Reads the chart from the top, and checks each row. Its times are in tenths of a second."""
+
+    def __init__(self, output, cycle, widths, road_length):
+        lines = output.split("\n\n")[2].splitlines()
+        self.cycle, self.road_length = int(cycle * 10), road_length
+        self.widths = [int(width * 10) for width in widths]
+        self.instants = [column * self.cycle // 32 % self.cycle for column in range(64)]
+        self.first_column = lines[1].index("|") + 1
+        self.axis, self.rows = lines[0], deque(lines[1:])
+
+    def check_axis(self):
+        labels = re.finditer(r"[\d.]+", self.axis)
+        found = {label.start() - self.first_column: Fraction(label[0]) * 10 for label in labels}
+        labeled = range(0, 64, 16 if self.cycle > 1_000_000 else 8)
+        assert found == {column: self.instants[column] for column in labeled}, self.axis
+
+    def columns_during(self, start, duration):
+        return [(instant - start) % self.cycle < duration for instant in self.instants]
+
+    def next_row(self, edge):
+        """Returns the words to the left of the frame, the cells, and where each band is marked."""
+        row = self.rows.popleft()
+        label, frame = row[: self.first_column - 1], row[self.first_column - 1 :]
+        assert len(frame) == 66 and frame[0] == frame[-1] == edge, row
+        cells = frame[1:-1]
+        return label.split(), cells, [[cell in marks for cell in cells] for marks in ("\\X", "/X")]
+
+    def check_signal(self, name, distance, offset, green, fronts):
+        """`fronts` has None for a direction that this signal doesn't face."""
+        label, cells, marked = self.next_row("|")
+        assert label[:-1] == name and Fraction(label[-1]) == distance, label
+        is_green = self.columns_during(int(offset * 10), int(green * 10))
+        assert [cell != "#" for cell in cells] == is_green, label
+        for side, front in enumerate(fronts):
+            width = 0 if front is None else self.widths[side]
+            assert marked[side] == self.columns_during(floor((front or 0) * 10), width), label
+
+    def check_stretch(self, stretch, entering, is_lane):
+        """`entering` is when the first car of each band enters the stretch."""
+        rows = []
+        while self.rows[0].startswith(" "):
+            rows.append(self.next_row(":" if is_lane else "|"))
+        steps = len(rows) + 1
+        assert steps == max(2, floor(28 * stretch.length / self.road_length + Fraction(1, 2)))
+
+        for step, (label, cells, marked) in enumerate(rows, 1):
+            assert label == [] and set(cells) <= set(" \\/" if is_lane else " \\/X"), cells
+            for side, driven in enumerate([step, steps - step]):
+                front = (entering[side] + stretch.times[side] * Fraction(driven, steps)) * 10
+                width = max(self.widths[side], 0 if is_lane else ceil(Fraction(self.cycle, 32)))
+
+                # NOTES.md allows a band to be drawn less than 0.3 s early, or 0.1 s late.
+                starts = range(floor(front) - 2, ceil(front) + 1)
+                assert any(marked[side] == self.columns_during(s, width) for s in starts), cells
+
+
+def check_chart(chart, sites, links, table, fronts):
+    """`fronts[side][at]` is when the first car of a band reaches its signal at a site."""
+    chart.check_axis()
+    for at, (greens, lane, _) in enumerate(sites):
+        outbound, inbound = fronts[0][at], fronts[1][at]
+        if at > 0:
+            left_last_site = fronts[0][at - 1] + sites[at - 1][1].times[0]
+            chart.check_stretch(links[at - 1], [left_last_site, inbound + lane.times[1]], False)
+        if lane is NO_LANE and greens[0] == greens[1]:
+            chart.check_signal([f"S{at}"], *table[2 * at][:3], [outbound, inbound])
+            continue
+        chart.check_signal([f"S{at}", "(out)"], *table[2 * at][:3], [outbound, None])
+        if lane is not NO_LANE:
+            chart.check_stretch(lane, [outbound, inbound], True)
+        chart.check_signal([f"S{at}", "(in)"], *table[2 * at + 1][:3], [None, inbound])
+    assert not chart.rows
+
+
 def check_road(count, cycle, new_link, new_lane):
     """Returns whether the road has a two-way band."""
     text, sites, links = make_road(count, cycle, new_link, new_lane)
@@ -80,6 +168,7 @@ def check_road(count, cycle, new_link, new_lane):
     rows = [[Fraction(cell) for cell in row.split()] for row in table]
     assert [row[0] for row in rows] == positions(sites, links)
 
+    widths, fronts = [], []
     for side, direction in enumerate(DIRECTIONS):
         summary = re.search(
             rf"The {direction} band is (\S+) s wide, and passes (\S+) from (\S+) until (\S+)\.\n"
@@ -90,9 +179,11 @@ def check_road(count, cycle, new_link, new_lane):
         order = range(count) if side == 0 else range(count - 1, -1, -1)
         assert width > 0 and (start + width) % cycle == end and summary[2] == f"S{order[0]}"
 
-        arrival, front, back = start, set(), set()
+        widths.append(width)
+        fronts.append({at: start + time for at, time in arrivals(sites, links, side).items()})
+        front, back = set(), set()
         for at in order:
-            greens, lane, all_red = sites[at]
+            greens, _, all_red = sites[at]
             _, offset, green, green_ends, *rest = rows[2 * at + side]
             opposing = rows[2 * at + 1 - side][1]
             assert green == greens[side] and green_ends == (offset + green) % cycle
@@ -101,16 +192,16 @@ def check_road(count, cycle, new_link, new_lane):
             else:
                 assert rest == [] and offset == opposing
 
-            before = (arrival - offset) % cycle
+            before = (fronts[side][at] - offset) % cycle
             after = green - before - width
             assert after >= 0, f"an {direction} car meets red at S{at}:\n{text}"
             if before < TENTH:
                 front.add(f"S{at}")
             if after < TENTH:
                 back.add(f"S{at}")
-            if at != order[-1]:
-                arrival += lane.times[side] + links[at - side].times[side]
         assert (front, back) == (set(summary[5].split(", ")), set(summary[6].split(", ")))
+
+    check_chart(Chart(run.stdout, cycle, widths, rows[-1][0]), sites, links, rows, fronts)
     return True
 
 
@@ -136,4 +227,12 @@ assert check_road(
     Fraction(1_000_000),
     lambda: stretch(1_000_000, TENTH, TENTH),
     lambda: stretch(TENTH, 1_000_000, 1_000_000),
+)
+
+# The longest labels that the time axis can have.
+assert check_road(
+    3,
+    Fraction("999999.9"),
+    lambda: stretch(between(50, 900), 20, 70),
+    lambda: stretch(between(10, 70), 20, 40),
 )
