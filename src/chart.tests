@@ -1,4 +1,4 @@
-import ./model { TinyRoad }
+import ./model { Pace, TinyRoad }
 import ./road_file
 import ./solver
 
@@ -52,6 +52,68 @@ test "the chart shows the plan's lights, and the bands never meet in a lane" (ti
         left_at = time - tiny.sixths_to(at, side) / 6
         in_band = (left_at - band.start).floor_mod(tiny.cycle()) < band.width
         expect (cell == 'X' or cell == `\/`[side]) == in_band
+      }
+    }
+  }
+}
+
+type Cycle = Int where 900 <= it <= 1500
+type FirstRows = Int where 2 <= it <= 20
+type LaneRows = Int where 2 <= it <= 6
+
+// A signal, a lane and another signal along 840 m, so that the chart has a row for each 30 m. Every
+// pace drives that in whole tenths, which leaves no rounding to allow for.
+data EvenRoad { cycle: Cycle, first_rows: FirstRows, lane_rows: LaneRows, paces: [[Pace; 2]; 3] }
+
+// The number of 30 m steps in the first link, the lane and the second link.
+fn EvenRoad.steps(self) -> [Int; 3] { [@first_rows, @lane_rows, 28 - @first_rows - @lane_rows] }
+
+fn EvenRoad.file(self) -> Text {
+  stretches = List.filled_by(3, at => {
+    "length {30 * @steps()[at]} m, speed {@paces[at][0].speed}/{@paces[at][1].speed} km/h"
+  })
+
+  """
+    cycle: {@cycle / 10}.{@cycle % 10} s
+    signal A: green 80 s
+    road: {stretches[0]}
+    single-lane B: {stretches[1]}, green 9/7 s, all-red 36 s
+    road: {stretches[2]}
+    signal C: green 80 s
+    """
+}
+
+// Returns the time to drive to a row from the first signal that this side's traffic meets.
+fn EvenRoad.tenths_to(self, row: Int, side: Int) -> Int {
+  var total = 0, from = 0
+  for at, steps in @steps() {
+    before_row = (row - from).clamp(0, steps)
+    driven = if side == 0 { before_row } else { steps - before_row }
+    total += driven * 30 * @paces[at][side].sixths_per_meter / 6
+    from += steps
+  }
+
+  total
+}
+
+test "every row marks a band just when its cars are there" (even: EvenRoad) {
+  road = road_file.parse(even.file())
+  plan = solver.solve(road) else panic("expected a two-way band")
+  chart = draw(road, plan)
+  lines = chart.lines()
+  left = (lines[1].find('|') else panic("expected a frame")) + 1
+  expect lines[29].starts_with("C ") and lines[30].is_empty()
+
+  for row, line in lines[1..30] {
+    for side, direction in Direction.all {
+      // Each end of the lane shows only the traffic that its signal faces.
+      is_hidden = line.starts_with(["B (in)", "B (out)"][side])
+      band = plan.bands.get(direction)
+      for column in 0..64 {
+        set_off = column * even.cycle / 32 - even.tenths_to(row, side)
+        in_band = (set_off - band.start).floor_mod(even.cycle) < band.width
+        cell = line[left + column]
+        expect (cell == 'X' or cell == `\/`[side]) == (in_band and not is_hidden)
       }
     }
   }
