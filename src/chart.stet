@@ -3,7 +3,7 @@
 // Each column shows a single instant, so two things that take turns never seem to overlap.
 import unicode
 import ./numbers { short }
-import ./plans { Plan }
+import ./plans { Plan, is_on_the_clock }
 import ./road { Both, Direction, Road, Stretch, Tenths }
 import ./travel
 
@@ -15,10 +15,17 @@ const road_rows = 28
 
 const legend = `\ outbound band   / inbound band   X both   . green   # red   : single lane`
 
+type Column = Int where 0 <= it < columns
+
+// When the front of a band gets somewhere. It isn't wrapped around the cycle.
+type Front = Int where 0 <= it <= 1 << 61
+
 // What every row needs to know.
-type Canvas { cycle: Int, widths: Both<Int>, road_length: Int }
+type Canvas { cycle: Tenths, widths: Both<Int>, road_length: Int }
 
 pub fn draw(road: Road, plan: Plan) -> Text {
+  proved require is_on_the_clock(road, plan)
+
   positions = road.positions()
   canvas = Canvas {
     cycle: road.cycle,
@@ -27,7 +34,7 @@ pub fn draw(road: Road, plan: Plan) -> Text {
   }
 
   // When the front of each band reaches each site.
-  fronts = travel.arrivals(road).map(arrival => Both {
+  fronts = travel.arrivals(road).map(arrival => Both<Front> {
     outbound: plan.bands.outbound.start + arrival.outbound.earliest,
     inbound: plan.bands.inbound.start + arrival.inbound.earliest,
   })
@@ -65,10 +72,10 @@ fn Canvas.time_axis(self) -> Text {
   axis + "s"
 }
 
-fn Canvas.instant(self, column: Int) -> Int { column * @cycle / columns_per_cycle % @cycle }
+fn Canvas.instant(self, column: Column) -> Int { column * @cycle / columns_per_cycle % @cycle }
 
-fn Canvas.is_during(self, column: Int, start: Int, duration: Int) -> Bool {
-  (@instant(column) - start).floor_mod(@cycle) < duration
+fn Canvas.is_during(self, column: Column, start: Int, duration: Int) -> Bool {
+  (@instant(column) - start % @cycle).floor_mod(@cycle) < duration
 }
 
 table band_mark(outbound: Bool, inbound: Bool) -> Str? {
@@ -78,18 +85,22 @@ table band_mark(outbound: Bool, inbound: Bool) -> Str? {
   false | false => none
 }
 
-fn framed(edge: Str, cell: fn(Int) -> Str) -> Text {
+fn framed(edge: Str, cell: fn(Column) -> Str) -> Text {
   var row = "{edge}"
   for column in 0..columns { row += cell(column) }
   row + edge
 }
 
-data Lights { offset: Both<Int>, green: Both<Tenths>, front: Both<Int> }
+data Lights { offset: Both<Int>, green: Both<Tenths>, front: Both<Front> }
 
 // Draws the signal that faces these directions, which have to share their green.
 fn Canvas.signal_row(self, lights: Lights, facing: [Direction]) -> Text {
+  require facing.size > 0
+
+  offset = lights.offset.get(facing[0])
+  green = lights.green.get(facing[0])
   framed("|", column => {
-    is_green = @is_during(column, lights.offset.get(facing[0]), lights.green.get(facing[0]))
+    is_green = @is_during(column, offset, green)
     band_mark(
       facing.has(:outbound) and @is_during(column, lights.front.outbound, @widths.outbound),
       facing.has(:inbound) and @is_during(column, lights.front.inbound, @widths.inbound),
@@ -97,12 +108,16 @@ fn Canvas.signal_row(self, lights: Lights, facing: [Direction]) -> Text {
   })
 }
 
-fn Canvas.lane_rows(self, lane: Stretch, front: Both<Int>) -> List<List<Text>> {
-  @stretch_rows(lane, front, @widths, ":")
+fn Canvas.lane_rows(self, lane: Stretch, front: Both<Front>) -> List<List<Text>> {
+  proved require lane.length <= @road_length
+
+  @stretch_rows(lane, Both { outbound: front.outbound, inbound: front.inbound }, @widths, ":")
 }
 
 // `near` and `far` are the bands' fronts at the sites before and after the link.
-fn Canvas.link_rows(self, link: Stretch, near: Both<Int>, far: Both<Int>) -> List<List<Text>> {
+fn Canvas.link_rows(self, link: Stretch, near: Both<Front>, far: Both<Front>) -> List<List<Text>> {
+  proved require link.length <= @road_length
+
   entering = Both {
     outbound: far.outbound - link.time_to_clear(:outbound),
     inbound: near.inbound - link.time_to_clear(:inbound),
@@ -121,6 +136,9 @@ fn Canvas.stretch_rows(
   widths: Both<Int>,
   edge: Str,
 ) -> List<List<Text>> {
+  proved require stretch.length <= @road_length
+  proved require entering.outbound <= 1 << 61, entering.inbound <= 1 << 61
+
   steps = max(2, (stretch.length * road_rows + @road_length / 2) / @road_length)
   var rows = List<List<Text>>()
   for step in 1..steps {

@@ -1,4 +1,8 @@
 // The greenwave command: reads a road, and prints its timing plan.
+must not panic
+must terminate
+must be proved
+
 import cli
 import io
 import system
@@ -58,6 +62,7 @@ fn main() -> u8 {
     any road_file.parse(_) returned parsed { parsed == road }
   }
 
+  claim after road_file.parse(_) returned _ { print_plan called }
   claim every print_plan(_) returned exit_code { result == exit_code }
 
   options = cli.read<Options>("greenwave") catch e { return cli.report(e) }

@@ -1,6 +1,4 @@
 // Finds the signals that stop a band from being wider.
-must not panic
-
 import ./clock { wrap_part, wrapped }
 import ./plans { Band, Plan, has_band, is_as_wide, is_green_wave, is_on_the_clock, shows_green }
 import ./road { Both, Direction, Road }

@@ -11,8 +11,6 @@
 // Going once around the cycle shows that they add up to `ideal_phase - phase`, modulo the cycle.
 // That sum, the site's *loss*, comes out of the room that it has for the two bands together. The
 // best phase makes some site's loss zero, so only one phase per site has to be tried.
-must not panic
-
 part proofs/solver
 
 import ./clock { wrap_part, wrap_small, wrapped }
