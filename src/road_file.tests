@@ -33,6 +33,53 @@ test "reads every kind of line" {
   ]
 }
 
+fn written(tenths: Int) -> Text { "{tenths / 10}.{tenths % 10}" }
+
+fn written_pair(both: Both<Tenths>) -> Text { "{written(both.outbound)}/{written(both.inbound)}" }
+
+fn written_stretch(stretch: Stretch) -> Text {
+  unit = if stretch.unit is :miles_per_hour { "mph" } else { "km/h" }
+  "length {written(stretch.length)} m, speed {written_pair(stretch.speed)} {unit}"
+}
+
+// These ranges make every lane workable on the longest cycle. The links can be anything.
+type Short = Int where 1 <= it <= 10_000
+type Long = Int where 360_000 <= it <= 4_000_000
+data Works { length: Short, speed: Both<Tenths>, unit: SpeedUnit, all_red: [Long; 2] }
+data Next { link: Stretch, green: [Short; 2], works: Works? }
+
+test "every number ends up where the planner put it" (rest: List<Next>) {
+  var text = "cycle: 1000000 s\nsignal Start: green 0.1/999999.9 s\n"
+  var sites: List<Site> = [Site { name: "Start", green: Both { outbound: 1, inbound: 9_999_999 } }]
+  for at, next in rest {
+    var site = Site {
+      name: "No. {at}",
+      green: Both { outbound: next.green[0], inbound: next.green[1] },
+    }
+
+    text += "road: {written_stretch(next.link)}\n"
+    green = "green {written_pair(site.green)} s"
+    if next.works is some(works) {
+      lane = Lane {
+        stretch: Stretch { length: works.length, speed: works.speed, unit: works.unit },
+        all_red: Both { outbound: works.all_red[0], inbound: works.all_red[1] },
+      }
+
+      site.lane = lane
+      all_red = "all-red {written_pair(lane.all_red)} s"
+      text += "single-lane {site.name}: {written_stretch(lane.stretch)}, {green}, {all_red}\n"
+    } else {
+      text += "signal {site.name}: {green}\n"
+    }
+
+    sites.push(site)
+  }
+
+  found = parse(text)
+  expect found.cycle == 10_000_000 and found.sites == sites
+  expect found.links == rest.map(next => next.link)
+}
+
 test "reads a file that was saved on Windows" {
   expect parse("\u{feff}" + sample.replace("\n", "\r\n")) == parse(sample)
 }

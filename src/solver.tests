@@ -31,6 +31,11 @@ test "what one direction can't use goes to the other" {
   expect widths(solved(pair("10/30", 150, "30"))) == (100, 200)
 }
 
+test "an odd tenth goes to the outbound band, where its greens allow" {
+  expect widths(solved(pair("30", 150, "30/30.1"))) == (151, 150)
+  expect widths(solved(pair("15/30.1", 150, "30"))) == (150, 151)
+}
+
 test "there's no two-way band until each direction gets a tenth of a second" {
   // The two widths add up to the two greens less 30 s, so 15.1 leaves a tenth for only one band.
   expect solve(road_file.parse(pair("15", 150, each("14", "15", "15.1")))) is none
