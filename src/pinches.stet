@@ -93,6 +93,4 @@ proof fn edges_of_a_band(band: Band, drive: ExactTime, offset: Int, green: Int, 
   claim plans.is_green(end, offset, green, cycle) == (lead + end - first != green)
 
   plans.within_one_green(band, drive, offset, green, cycle)
-  wrap_part(first - offset, -1, cycle)
-  wrap_part(first - offset, end - first, cycle)
 }

@@ -106,7 +106,6 @@ pub proof fn within_one_green(band: Band, drive: ExactTime, offset: Int, green: 
 
   if lead + end - first > green {
     spec wait = max(0, green - lead)
-    wrap_part(first - offset, wait, cycle)
 
     // This is when the first car is stopped.
     prove not is_green(first + wait, offset, green, cycle)
@@ -186,6 +185,7 @@ pub proof fn a_car_arrives_in_every_tenth(band: Band, drive: ExactTime, time: In
   claim rounded_down(travel.sum(departure, drive)) == time
 
   if time > band.start + rounded_down(drive) {
+    // The car sets off inside the band, and arrives just as the tenth begins.
     prove band.start * drive.denominator <= departure.numerator
     prove departure.numerator < (band.start + band.width) * drive.denominator
     spec arrival = travel.sum(departure, drive)

@@ -127,7 +127,6 @@ proof fn all_red_follows_green(offset: Int, green: Int, opposing: Int, cycle: In
   claim wrapped(opposing - wrapped(offset + green, cycle), cycle) == lag - green
 
   wrap_part(offset + green, opposing, cycle)
-  wrap_part(opposing - offset, -green, cycle)
 }
 
 spec fn summary_text(road: Road, plan: Plan, direction: Direction) -> [u8] {

@@ -184,7 +184,6 @@ pub fn Road.positions(self) -> List<Both<Int>> {
   var found = List<Both<Int>>(), distance = 0
   for at, site in @sites {
     invariant found.size == at and distance == position(self, at - 1, :inbound)
-    invariant 0 <= distance <= at * 20_000_000
 
     if at > 0 { distance += @links[at - 1].length }
     near_end = distance

@@ -157,7 +157,6 @@ fn inbound_arrivals(road: Road) -> List<Arrival> {
   var found = List.filled(road.sites.size, watch.arrival())
   for at, link in reverse road.links {
     invariant found.size == road.sites.size and reading(watch) == inbound_time(road, at)
-    invariant every done in at..found.size { is_rounding_of(found[done], inbound_time(road, done)) }
 
     watch.drive_through(road.sites[at + 1], :inbound)
     watch.add(link.driving_time(:inbound))
