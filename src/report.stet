@@ -72,7 +72,9 @@ spec fn is_row_for(row: [Text], road: Road, plan: Plan, at: Int, direction: Dire
 
 fn table_cells(road: Road, plan: Plan) -> List<List<Text>> {
   proved require is_on_the_clock(road, plan), is_safe(road, plan)
-  claim result.size == 1 + 2 * road.sites.size and result[0] == headings
+  claim result.size == 1 + 2 * road.sites.size
+  claim result[0]
+    == ["Signal", "Traffic", "At (m)", "Offset", "Green", "Green ends", "Then all-red"]
   claim every at in 0..road.sites.size {
     is_row_for(result[1 + 2 * at], road, plan, at, :outbound)
       and is_row_for(result[2 + 2 * at], road, plan, at, :inbound)
