@@ -104,19 +104,46 @@ band is never overstated. Queues and acceleration aren't modeled.
 
 ## What's proved, and what's tested
 
-Proved of the solver's answer, for every road that's accepted:
+Proved of the road, once its numbers have been read:
+
+- A stretch's driving time is exactly the time in which a car at its stated speed covers its length,
+  in km/h or mph. The times to each signal add up without rounding.
+- A site can be added just when its greens and all-reds fit in the cycle, each all-red is long
+  enough to drive through the lane, each signal turns red, and the road has room for another site.
+
+Proved of the plan, for every road that's accepted:
 
 - A lane's two greens never overlap, and at least the stated all-red follows each.
-- Of two opposing cars that enter a lane on green at its stated speeds, one is out before the other
-  goes in.
+- Of two opposing cars that enter a lane on green at its stated speeds, one has driven its whole
+  length before the other goes in.
 - A car at the stated speeds, at any instant inside a band, finds every signal green.
 - Among safe plans in whole tenths of a second, none has a larger total of the two widths, or a
   wider narrower band. If any of them has a two-way band, the solver finds one.
 
+Proved of what's printed:
+
+- When a road has been read and the command exits with 0, it has printed the report of that plan,
+  and nothing else. When it exits with 1, it has printed that there's no two-way band, and there's
+  none.
+- The table has a row for each signal and direction. Every cell has the right text, digit for digit,
+  under the right heading: the name, the direction, the distance, the offset, the green, when it
+  ends, and the all-red that follows. **The proof stops at the cells.** A library pads them into
+  columns, and that's only tested.
+- The cycle, and each band's width, first signal and times, are printed as the plan has them.
+- The signals that are listed as pinching a band are just those that do, and each edge has at least
+  one.
+
+It's also proved that no input makes the command crash or loop forever, in its own code or in the
+libraries that it calls. That doesn't cover running out of memory or waiting for input that never
+ends, and it doesn't say how long a road takes to solve.
+
 Only tested:
 
-- Reading the file, and turning one stretch's length and speed into a time, which the proofs take
-  as given.
-- The printed table, the chart and the pinching signals. The table and the pinches are checked
-  against exact fractions on roads of up to 2,000 sites, and the chart against a model on tiny roads.
-- That the program finishes without a crash. Overflow and indexes are checked at run time.
+- Reading the file: that each number ends up in the right place, that a good file is accepted, and
+  the messages for a bad one. Generated roads are written out and read back.
+- What the chart draws. A script works out every row and axis label afresh, in exact fractions, on
+  roads of up to 2,000 sites. Between signals it allows a band to be early by less than 0.3 s, or
+  late by less than 0.1 s. Other tests allow nothing, on roads whose driving times need no rounding.
+- The layout of the table. The same script reads every column back from the built program's output.
+- That the exit code is 3 only if output is lost, which band gets an odd tenth, and that a band is
+  placed away from the edges of a green where it has room.
