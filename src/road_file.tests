@@ -94,6 +94,12 @@ fn complaint(text: Str) -> Text {
 
 fn complaint_after_edit(from: Str, to: Str) -> Text { complaint(sample.replace(from, to)) }
 
+test "a stray line break doesn't let a comment swallow the sites after it" {
+  text = "cycle: 60 s\nsignal A: green 20 s  # west end\r"
+    + "road: length 150 m, speed 36 km/h\rsignal B: green 5 s\n"
+  expect complaint(text) == "2: there's a line break here that isn't LF or CR LF, so retype it"
+}
+
 test "names the line that's out of order" {
   expect complaint("") == "there's no signal or single-lane"
   expect complaint("signal A: green 9 s") == "1: the cycle has to come first, as in cycle: 80 s"
