@@ -100,6 +100,43 @@ test "a stray line break doesn't let a comment swallow the sites after it" {
   expect complaint(text) == "2: there's a line break here that isn't LF or CR LF, so retype it"
 }
 
+// All that Unicode counts as the end of a line, and the endings that a bad conversion leaves.
+table Ending          | text: Str  | has_line_feed: Bool {
+  unix                | "\n"       | true
+  windows             | "\r\n"     | true
+  converted_twice     | "\r\r\n"   | true
+  backward            | "\n\r"     | true
+  carriage_return     | "\r"       | false
+  vertical_tab        | "\u{b}"    | false
+  form_feed           | "\u{c}"    | false
+  next_line           | "\u{85}"   | false
+  line_separator      | "\u{2028}" | false
+  paragraph_separator | "\u{2029}" | false
+}
+
+test "no line is lost, however the lines end" (endings: [Ending; 6], has_comment: [Bool; 6]) {
+  lines = [
+    "cycle: 60 s",
+    "signal A: green 20 s",
+    "road: length 150 m, speed 36 km/h",
+    "signal B: green 25 s",
+    "road: length 250 m, speed 36 km/h",
+    "signal C: green 30 s",
+  ]
+
+  var text = ""
+  for at, line in lines {
+    text += line + (if has_comment[at] { " # a\tnote" } else { "" }) + endings[at].text
+  }
+
+  found = parse(text) catch _ {
+    expect not endings.all(ending => ending.has_line_feed)
+    return
+  }
+
+  expect found == parse(lines.join("\n"))
+}
+
 test "names the line that's out of order" {
   expect complaint("") == "there's no signal or single-lane"
   expect complaint("signal A: green 9 s") == "1: the cycle has to come first, as in cycle: 80 s"
