@@ -19,11 +19,7 @@ type Reader {
 pub fn parse(text: Str) -> Road {
   var reader = Reader {}
   for index, line in text.trim_prefix("\u{feff}").lines() {
-    content = line.cut('#').0.trim()
-    if content.is_empty() { continue }
-    reader.read_line(content) catch BadLine { message } {
-      fail Mistake { line: index + 1, message }
-    }
+    reader.read_line(line) catch BadLine { message } { fail Mistake { line: index + 1, message } }
   }
 
   if reader.link is not none {
@@ -33,8 +29,20 @@ pub fn parse(text: Str) -> Road {
   reader.road else fail Mistake { line: none, message: "there's no signal or single-lane" }
 }
 
+fn is_line_break(c: Char) -> Bool {
+  c is '\r' | '\u{b}' | '\u{c}' | '\u{85}' | '\u{2028}' | '\u{2029}'
+}
+
 fn Reader.read_line(edit self, line: Str) {
-  (heading, details) = line.cut(':')
+  // Editors disagree about these, so we can't tell whether one was meant to end a comment.
+  if unicode.trim(line).chars.any(c => is_line_break(c)) {
+    fail BadLine { message: "there's a line break here that isn't LF or CR LF, so retype it" }
+  }
+
+  content = line.cut('#').0.trim()
+  if content.is_empty() { return }
+
+  (heading, details) = content.cut(':')
   keyword = heading.words().first() else ""
   name = unicode.trim(heading.trim_prefix(keyword))
   match keyword {
