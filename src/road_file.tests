@@ -167,6 +167,12 @@ test "says what's wrong within a line" {
     == "5: length has to be a number from 0.1 to 1000000, with at most one decimal place"
 }
 
+test "a name is the same however its accents were typed" {
+  text = sample.replace("Mill Lane", "Caf\u{e9}")
+  expect complaint(text.replace("Bridge", "Cafe\u{301}")) == "6: the name Cafe\u{301} is used twice"
+  expect complaint(text.replace("Bridge", each("Cafe", "caf\u{e9}"))) == "accepted"
+}
+
 test "says why a site can't work" {
   expect complaint_after_edit("40.5", "80")
     == "4: the green at Mill Lane has to be shorter than the cycle"
