@@ -24,7 +24,7 @@
 - If the total width is an odd number of tenths, the outbound band gets the extra one where its greens allow.
 - Where a band has room in a green, it's placed away from the edges. Where several plans are equally wide, one is printed, and the pinches are that plan's.
 - With no two-way band, no offsets are printed, not even for a one-way band.
-- Sites need different names, with no colon, `#` or control character. `#` starts a comment. A `road` may have a name, which is ignored.
+- Sites need different names, with no colon, `#` or control character. Case counts, but the way that an accent was typed doesn't. `#` starts a comment. A `road` may have a name, which is ignored.
 - Lines end with LF or CR LF. A line with any other line break in the middle, such as a bare CR, is refused, even in a comment.
 - The chart shows two cycles, and each column is one instant. On the open road, a band narrower than a column is drawn one column wide. Distance is only roughly to scale, since every stretch gets a row.
 - Between signals, the chart may draw a band early by less than 0.3 s, or late by less than 0.1 s.

@@ -81,11 +81,9 @@ fn Reader.add_site(edit self, site: Site) {
     fail BadLine { message: "a name can't hold a tab or another control character" }
   }
 
-  if @names.has(site.name) {
+  if not @names.add(unicode.nfc(site.name)) {
     fail BadLine { message: "the name {site.name} is used twice" }
   }
-
-  @names.add(site.name)
 
   {
     if edit @road is some(so_far) {
