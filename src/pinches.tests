@@ -28,6 +28,16 @@ test "a green that's long enough to hold the bands in two ways takes the one wit
   expect pinches_of(text, each(Direction.all)) == Pinches { front: [0], back: [0] }
 }
 
+test "a tenth to spare in one direction keeps the other band off the edge of a long green" {
+  text = """
+    cycle: 60 s
+    signal A: green 20 s
+    road: length 300 m, speed 36 km/h
+    signal B: green 40/20.1 s
+    """
+  expect pinches_of(text, :outbound) == Pinches { front: [0], back: [0] }
+}
+
 test "badly spaced signals pinch one edge each" {
   text = """
     cycle: 60 s
