@@ -69,3 +69,35 @@ test "a signal pinches if it would stop a car just outside the band" (tiny: Tiny
     expect not expected.front.is_empty() and not expected.back.is_empty()
   }
 }
+
+// Counts the edges of the two bands that a site would pinch with these offsets. Returns none if it
+// would stop one of their cars.
+fn TinyRoad.edges_pinched(self, at: Int, offsets: [Int; 2], plan: Plan) -> Int? {
+  var count = 0
+  for side, band in [plan.bands.outbound, plan.bands.inbound] {
+    passing = @passing(at, side, offsets[side])
+    for time in band.start - 1..=band.start + band.width {
+      if ((passing >> time.floor_mod(@cycle())) & 1) == 1 { continue }
+      if band.start <= time < band.start + band.width { return none }
+      count += 1
+    }
+  }
+
+  count
+}
+
+test "no other safe offsets at a site would pinch fewer edges of the same bands" (tiny: TinyRoad) {
+  plan = solver.solve(road_file.parse(tiny.file())) else return
+  for at, stop in tiny.stops() {
+    var possible = List<Int>()
+    for first in 0..tiny.cycle() {
+      for second in 0..tiny.cycle() {
+        if not stop.allows([first, second], tiny.cycle()) { continue }
+        if tiny.edges_pinched(at, [first, second], plan) is some(count) { possible.push(count) }
+      }
+    }
+
+    chosen = [plan.offsets[at].outbound, plan.offsets[at].inbound]
+    expect tiny.edges_pinched(at, chosen, plan) == (possible.min() else panic("the plan's own fit"))
+  }
+}
