@@ -127,10 +127,34 @@ fn Gate.setting(self, phase: Phase, widths: Both<Span>, cycle: Tenths) -> Settin
 
   in_all_red = (loss - play / 2).clamp(0, @spare)
   in_greens = loss - in_all_red
-  lead = (max(0, in_greens - inbound_play) + min(outbound_play, in_greens)) / 2
+  lead = choose_lead(in_greens, Both { outbound: outbound_play, inbound: inbound_play })
   proof wrap_part(exact_ideal_phase(self) - phase, inbound_play + in_all_red + lead, cycle)
 
   Setting { lead, lag: @longest_lag - in_all_red }
+}
+
+// Returns the outbound green's part of a loss, from the middle of the range that the play allows.
+fn choose_lead(loss: Int, play: Both<Span>) -> Span {
+  require 0 <= loss <= play.outbound + play.inbound
+  claim result <= play.outbound and 0 <= loss - result <= play.inbound
+
+  least = max(0, loss - play.inbound)
+  most = min(play.outbound, loss)
+
+  // A range of one tenth has no middle, so take the end that pinches less.
+  if most == least + 1 and edges_touched(most, loss, play) < edges_touched(least, loss, play) {
+    return most
+  }
+
+  (least + most) / 2
+}
+
+// Counts the edges of the two bands that would meet the edge of a green.
+fn edges_touched(lead: Span, loss: Int, play: Both<Span>) -> Int {
+  require lead <= loss
+
+  trail = loss - lead
+  [lead, play.outbound - lead, trail, play.inbound - trail].count(gap => gap == 0)
 }
 
 // Starts the clock when the first outbound signal turns green.
