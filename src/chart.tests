@@ -20,6 +20,18 @@ test "a signal with two different greens gets a row for each" {
   expect cells_of(chart, "Gate (in)") == ("/".repeat(8) + "#".repeat(24)).repeat(2)
 }
 
+test "a band isn't drawn at a signal before its first car gets there" {
+  // Each column is a second, and the outbound band is at B from 16.05 s until 24.05 s.
+  chart = chart_of("""
+    cycle: 32 s
+    signal A: green 8 s
+    road: length 160.5 m, speed 36 km/h
+    signal B: green 30/29 s
+    """)
+  cells = cells_of(chart, "B (out)")
+  expect cells.find('\\') == 17 and cells.find_last('\\') == 32 + 24
+}
+
 test "a band that's narrower than a column shows all along the open road" {
   chart = chart_of("""
     cycle: 60 s
