@@ -61,8 +61,8 @@ test "the chart shows the plan's lights, and the bands never meet in a lane" (ti
         expect (cell != '#') == (since_green < stop.green(side))
 
         band = plan.bands.get(direction)
-        left_at = time - tiny.sixths_to(at, side) / 6
-        in_band = (left_at - band.start).floor_mod(tiny.cycle()) < band.width
+        left_at = 6 * time - tiny.sixths_to(at, side)
+        in_band = (left_at - 6 * band.start).floor_mod(6 * tiny.cycle()) < 6 * band.width
         expect (cell == 'X' or cell == `\/`[side]) == in_band
       }
     }

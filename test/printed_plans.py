@@ -116,7 +116,7 @@ class Chart:
         assert [cell != "#" for cell in cells] == is_green, label
         for side, front in enumerate(fronts):
             width = 0 if front is None else self.widths[side]
-            assert marked[side] == self.columns_during(floor((front or 0) * 10), width), label
+            assert marked[side] == self.columns_during((front or 0) * 10, width), label
 
     def check_stretch(self, stretch, entering, is_lane):
         """`entering` is when the first car of each band enters the stretch."""
@@ -131,10 +131,7 @@ class Chart:
             for side, driven in enumerate([step, steps - step]):
                 front = (entering[side] + stretch.times[side] * Fraction(driven, steps)) * 10
                 width = max(self.widths[side], 0 if is_lane else ceil(Fraction(self.cycle, 32)))
-
-                # NOTES.md allows a band to be drawn less than 0.3 s early, or 0.1 s late.
-                starts = range(floor(front) - 2, ceil(front) + 1)
-                assert any(marked[side] == self.columns_during(s, width) for s in starts), cells
+                assert marked[side] == self.columns_during(front, width), cells
 
 
 def check_chart(chart, sites, links, table, fronts):
