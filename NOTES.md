@@ -27,5 +27,4 @@
 - Sites need different names, with no colon, `#` or control character. Case counts, but the way that an accent was typed doesn't. `#` starts a comment. A `road` may have a name, which is ignored.
 - Lines end with LF or CR LF. A line with any other line break in the middle, such as a bare CR, is refused, even in a comment.
 - The chart shows two cycles, and each column is one instant. On the open road, a band narrower than a column is drawn one column wide. Distance is only roughly to scale, since every stretch gets a row.
-- Between signals, the chart may draw a band early by less than 0.3 s, or late by less than 0.1 s.
 - The time axis has a label every quarter of a cycle, rounded down to a tenth, or every half if the cycle is over 100,000 s.

@@ -52,29 +52,29 @@ Culvert      inbound     1660    19.5   28.0        47.5          10.0
 
                   m   0       20      40      60      0       20      40      60      s
 Mill Lane         0  |./////...\\\\\.#################./////...\\\\\.#################|
-                     |/////      \\\\\               //////      \\\\\               /|
+                     |/////      \\\\\                /////      \\\\\                |
                      |///         \\\\\\            /////         \\\\\\            //|
                      |/             \\\\\         /////             \\\\\         ////|
-                     |                \\\\\     //////                \\\\\     //////|
+                     |                \\\\\      /////                \\\\\      /////|
                      |                 \\\\\\  /////                   \\\\\\  /////  |
                      |                   \\\\X////                       \\\\X////    |
-                     |                     XXXXX/                          XXXXX/     |
+                     |                     \XXXX/                          \XXXX/     |
                      |                    //XXX\\\                        //XXX\\\    |
 Bridge (out)    520  |..######################\\\\\.....######################\\\\\...|
                      :                /////      \\\\\                /////      \\\\\:
 Bridge (in)     630  |#########..../////#######################..../////##############|
                      |\\\\       /////               \\\\\       /////               \|
                      | \\\\\   /////                   \\\\\   /////                  |
-                     |  \\\\\/////                      \\\\\/////                    |
+                     |  \\\\\//////                     \\\\\//////                   |
                      |    \\XXX//                         \\XXX//                     |
                      |    //XXX\\                         //XXX\\                     |
                      |  /////\\\\\                      /////\\\\\                    |
                      |/////    \\\\\                  /////    \\\\\                  |
 Quarry Gate    1090  |///........\\\\\##############/////........\\\\\##############//|
-                     |//          \\\\\           //////          \\\\\           ////|
+                     |//          \\\\\            /////          \\\\\            ///|
                      |              \\\\\        /////              \\\\\        /////|
                      |                \\\\\    /////                  \\\\\    /////  |
-                     |                 \\\\\ /////                     \\\\\ /////    |
+                     |                 \\\\\\//////                    \\\\\\//////   |
                      |                   \\\XX///                        \\\XX///     |
                      |                    /XXXX\                          /XXXX\      |
                      |                  ////X\\\\\                      ////X\\\\\    |
@@ -142,8 +142,7 @@ Only tested:
 - Reading the file: that each number ends up in the right place, that a good file is accepted, and
   the messages for a bad one. Generated roads are written out and read back.
 - What the chart draws. A script works out every row and axis label afresh, in exact fractions, on
-  roads of up to 2,000 sites. Between signals it allows a band to be early by less than 0.3 s, or
-  late by less than 0.1 s. Other tests allow nothing, on roads whose driving times need no rounding.
+  roads of up to 2,000 sites, and allows for no error.
 - The layout of the table. The same script reads every column back from the built program's output.
 - That the exit code is 3 only if output is lost, which band gets an odd tenth, and that a band is
   placed away from the edges of a green where it has room.

@@ -4,7 +4,7 @@
 import unicode
 import ./numbers { short }
 import ./plans { Plan, is_on_the_clock }
-import ./road { Both, Direction, Road, Stretch, Tenths }
+import ./road { Both, Direction, Fraction, Road, Stretch, Tenths }
 import ./travel
 
 const columns_per_cycle = 32
@@ -17,48 +17,102 @@ const legend = `\ outbound band   / inbound band   X both   . green   # red   : 
 
 type Column = Int where 0 <= it < columns
 
-// When the front of a band gets somewhere. It isn't wrapped around the cycle.
-type Front = Int where 0 <= it <= 1 << 61
+type Scene = signal(Light) | lane | open_road
+
+// The directions that a signal faces share its green.
+data Light { offset: Int, green: Tenths, facing: List<Direction> }
+
+// `below` leads to the next row, unless that's at the same place.
+data Row { name: Text = "", distance: Text = "", scene: Scene, below: Step? }
+
+// One of the equal parts in which a stretch is drawn.
+data Step { stretch: Stretch, parts: Parts }
+type Parts = Int where 2 <= it <= road_rows
 
 // What every row needs to know.
-type Canvas { cycle: Tenths, widths: Both<Int>, road_length: Int }
+type Canvas { cycle: Tenths, widths: Both<Int> }
 
 pub fn draw(road: Road, plan: Plan) -> Text {
   proved require is_on_the_clock(road, plan)
 
-  positions = road.positions()
   canvas = Canvas {
     cycle: road.cycle,
     widths: Both { outbound: plan.bands.outbound.width, inbound: plan.bands.inbound.width },
-    road_length: positions[positions.size - 1].inbound,
   }
 
-  // When the front of each band reaches each site.
-  fronts = travel.arrivals(road).map(arrival => Both<Front> {
-    outbound: plan.bands.outbound.start + arrival.outbound.earliest,
-    inbound: plan.bands.inbound.start + arrival.inbound.earliest,
-  })
+  // The outbound band runs down the rows, and the inbound one runs up them.
+  rows = lay_out(road, plan)
+  downward = travel.clock_times(rows.map(row => row.below?.time(:outbound)), road.cycle)
+  upward = travel.clock_times(rows.reversed().map(row => row.below?.time(:inbound)), road.cycle)
 
-  var rows: List<List<Text>> = [["", "m", canvas.time_axis()]]
+  var lines: List<List<Text>> = [["", "m", canvas.time_axis()]]
+  for at, row in rows {
+    fronts = Both {
+      outbound: plan.bands.outbound.start + downward[at],
+      inbound: plan.bands.inbound.start + upward[rows.size - at],
+    }
+
+    lines.push([row.name, row.distance, canvas.cells(row.scene, fronts)])
+  }
+
+  "{unicode.format_table(lines, [:left, :right, :left])}\n{legend}\n"
+}
+
+fn lay_out(road: Road, plan: Plan) -> List<Row> {
+  proved require is_on_the_clock(road, plan)
+
+  positions = road.positions()
+  road_length = positions[positions.size - 1].inbound
+  var rows = List<Row>()
   for at, site in road.sites {
-    if at > 0 {
-      rows.append(canvas.link_rows(road.links[at - 1], fronts[at - 1], fronts[at]))
-    }
-
-    lights = Lights { offset: plan.offsets[at], green: site.green, front: fronts[at] }
+    lane = if site.lane is some(works) { Step(works.stretch, road_length) } else { none }
+    link = if at < road.links.size { Step(road.links[at], road_length) } else { none }
+    offsets = plan.offsets[at]
     near_end = short(positions[at].outbound)
-    far_end = short(positions[at].inbound)
-    if site.lane is none and site.green.outbound == site.green.inbound {
-      rows.push([site.name, near_end, canvas.signal_row(lights, Direction.all)])
-      continue
+    if lane is none and site.green.outbound == site.green.inbound {
+      both = Light { offset: offsets.outbound, green: site.green.outbound, facing: Direction.all }
+      rows.push(Row { name: site.name, distance: near_end, scene: :signal(both), below: link })
+    } else {
+      out = Light { offset: offsets.outbound, green: site.green.outbound, facing: [:outbound] }
+      back = Light { offset: offsets.inbound, green: site.green.inbound, facing: [:inbound] }
+      far_end = short(positions[at].inbound)
+      rows.push(Row {
+        name: "{site.name} (out)",
+        distance: near_end,
+        scene: :signal(out),
+        below: lane,
+      })
+
+      rows.append(rows_along(lane, :lane))
+      rows.push(Row {
+        name: "{site.name} (in)",
+        distance: far_end,
+        scene: :signal(back),
+        below: link,
+      })
     }
 
-    rows.push(["{site.name} (out)", near_end, canvas.signal_row(lights, [:outbound])])
-    if site.lane is some(lane) { rows.append(canvas.lane_rows(lane.stretch, fronts[at])) }
-    rows.push(["{site.name} (in)", far_end, canvas.signal_row(lights, [:inbound])])
+    rows.append(rows_along(link, :open_road))
   }
 
-  "{unicode.format_table(rows, [:left, :right, :left])}\n{legend}\n"
+  rows
+}
+
+fn Step.new(stretch: Stretch, road_length: Int) -> Step {
+  proved require stretch.length <= road_length
+
+  Step { stretch, parts: max(2, (stretch.length * road_rows + road_length / 2) / road_length) }
+}
+
+fn Step.time(self, direction: Direction) -> Fraction {
+  whole = @stretch.driving_time(direction)
+  Fraction { numerator: whole.numerator, denominator: whole.denominator * @parts }
+}
+
+// Returns the rows that lie between the two ends of a stretch, if there is one.
+fn rows_along(below: Step?, scene: Scene) -> List<Row> {
+  step = below else return []
+  List.filled(step.parts - 1, Row { scene, below })
 }
 
 fn Canvas.time_axis(self) -> Text {
@@ -91,68 +145,35 @@ fn framed(edge: Str, cell: fn(Column) -> Str) -> Text {
   row + edge
 }
 
-data Lights { offset: Both<Int>, green: Both<Tenths>, front: Both<Front> }
+// `fronts` is the first whole tenth at which each band is at this row.
+fn Canvas.cells(self, scene: Scene, fronts: Both<Int>) -> Text {
+  match scene {
+    :signal(light) => @signal_cells(light, fronts)
+    :lane => @stretch_cells(fronts, @widths, ":")
+    :open_road => {
+      // A band that could fall between two columns is drawn a column wide, which does no harm here.
+      least = @cycle.ceil_div(columns_per_cycle)
+      widths = Both { outbound: max(@widths.outbound, least), inbound: max(@widths.inbound, least) }
+      @stretch_cells(fronts, widths, "|")
+    }
+  }
+}
 
-// Draws the signal that faces these directions, which have to share their green.
-fn Canvas.signal_row(self, lights: Lights, facing: [Direction]) -> Text {
-  require facing.size > 0
-
-  offset = lights.offset.get(facing[0])
-  green = lights.green.get(facing[0])
+fn Canvas.signal_cells(self, light: Light, fronts: Both<Int>) -> Text {
   framed("|", column => {
-    is_green = @is_during(column, offset, green)
+    is_green = @is_during(column, light.offset, light.green)
     band_mark(
-      facing.has(:outbound) and @is_during(column, lights.front.outbound, @widths.outbound),
-      facing.has(:inbound) and @is_during(column, lights.front.inbound, @widths.inbound),
+      light.facing.has(:outbound) and @is_during(column, fronts.outbound, @widths.outbound),
+      light.facing.has(:inbound) and @is_during(column, fronts.inbound, @widths.inbound),
     ) else if is_green { "." } else { "#" }
   })
 }
 
-fn Canvas.lane_rows(self, lane: Stretch, front: Both<Front>) -> List<List<Text>> {
-  proved require lane.length <= @road_length
-
-  @stretch_rows(lane, Both { outbound: front.outbound, inbound: front.inbound }, @widths, ":")
-}
-
-// `near` and `far` are the bands' fronts at the sites before and after the link.
-fn Canvas.link_rows(self, link: Stretch, near: Both<Front>, far: Both<Front>) -> List<List<Text>> {
-  proved require link.length <= @road_length
-
-  entering = Both {
-    outbound: far.outbound - link.time_to_clear(:outbound),
-    inbound: near.inbound - link.time_to_clear(:inbound),
-  }
-
-  // A band that could fall between two columns is drawn a column wide, which does no harm here.
-  least = @cycle.ceil_div(columns_per_cycle)
-  widths = Both { outbound: max(@widths.outbound, least), inbound: max(@widths.inbound, least) }
-  @stretch_rows(link, entering, widths, "|")
-}
-
-fn Canvas.stretch_rows(
-  self,
-  stretch: Stretch,
-  entering: Both<Int>,
-  widths: Both<Int>,
-  edge: Str,
-) -> List<List<Text>> {
-  proved require stretch.length <= @road_length
-  proved require entering.outbound <= 1 << 61, entering.inbound <= 1 << 61
-
-  steps = max(2, (stretch.length * road_rows + @road_length / 2) / @road_length)
-  var rows = List<List<Text>>()
-  for step in 1..steps {
-    outbound = entering.outbound + stretch.time_to_clear(:outbound) * step / steps
-    inbound = entering.inbound + stretch.time_to_clear(:inbound) * (steps - step) / steps
-    cells = framed(edge, column => {
-      band_mark(
-        @is_during(column, outbound, widths.outbound),
-        @is_during(column, inbound, widths.inbound),
-      ) else " "
-    })
-
-    rows.push(["", "", cells])
-  }
-
-  rows
+fn Canvas.stretch_cells(self, fronts: Both<Int>, widths: Both<Int>, edge: Str) -> Text {
+  framed(edge, column => {
+    band_mark(
+      @is_during(column, fronts.outbound, widths.outbound),
+      @is_during(column, fronts.inbound, widths.inbound),
+    ) else " "
+  })
 }

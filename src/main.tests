@@ -24,8 +24,8 @@ test "prints the plan for a file or for standard input" with scenarios {
 
                     m   0       15      30      45      0       15      30      45      s
     Gate            0  |..\\\\\\XXXXXXXX//.################..\\\\\\XXXXXXXX//.################|
-                       |  \\\\\\XXXXXXXX/                    \\\\\\XXXXXXXX/                  |
-                       |   \\XXXXXXXXXX                     \\XXXXXXXXXX                  |
+                       |   \\\\XXXXXXXX//                    \\\\XXXXXXXX//                 |
+                       |   \\\\XXXXXXXXX                     \\\\XXXXXXXXX                  |
                        |   \\XXXXXXXXXX                     \\XXXXXXXXXX                  |
                        |    XXXXXXXXX\\                      XXXXXXXXX\\                  |
                        |   /XXXXXXXXX\\\\                    /XXXXXXXXX\\\\                 |
@@ -33,20 +33,20 @@ test "prints the plan for a file or for standard input" with scenarios {
                        |   //XXXXXXX\\\\\\                    //XXXXXXX\\\\\\                 |
                        |  ///XXXXXXX\\\\\\\\                  ///XXXXXXX\\\\\\\\                |
                        |  ////XXXXX\\\\\\\\\\                  ////XXXXX\\\\\\\\\\                |
-                       | /////XXXXX\\\\\\\\\\\\                /////XXXXX\\\\\\\\\\\\               |
+                       |  ////XXXXX\\\\\\\\\\\\                 ////XXXXX\\\\\\\\\\\\               |
                        | /////XXXXX\\\\\\\\\\\\                /////XXXXX\\\\\\\\\\\\               |
                        | //////XXX\\\\\\\\\\\\\\                //////XXX\\\\\\\\\\\\\\               |
                        |///////XXX\\\\\\\\\\\\\\\\              ///////XXX\\\\\\\\\\\\\\\\              |
                        |///////XXX\\\\\\\\\\\\\\\\              ///////XXX\\\\\\\\\\\\\\\\              |
-                       |////////X\\\\\\\\\\\\\\\\\\              ////////X\\\\\\\\\\\\\\\\\\              |
+                       |////////X\\\\\\\\\\\\\\\\\\\\             ////////X\\\\\\\\\\\\\\\\\\\\             |
                        |////////X\\\\\\\\\\\\\\\\\\\\            /////////X\\\\\\\\\\\\\\\\\\\\            /|
                        |//////// \\\\\\\\\\\\\\\\\\\\            ///////// \\\\\\\\\\\\\\\\\\\\            /|
                        |//////// \\\\\\\\\\\\\\\\\\\\\\          ////////// \\\\\\\\\\\\\\\\\\\\\\          //|
                        |//////// \\\\\\\\\\\\\\\\\\\\\\          ////////// \\\\\\\\\\\\\\\\\\\\\\          //|
                        |///////   \\\\\\\\\\\\\\\\\\\\          /////////   \\\\\\\\\\\\\\\\\\\\          //|
     Bridge (out)  150  |##########\\\\\\\\\\\\\\\\\\\\\\#####################\\\\\\\\\\\\\\\\\\\\\\###########|
-                       ://////    \\\\\\\\\\\\\\\\\\\\\\        /////////    \\\\\\\\\\\\\\\\\\\\\\        ///:
-                       ://////     \\\\\\\\\\\\\\\\\\\\\\      //////////     \\\\\\\\\\\\\\\\\\\\\\      ////:
+                       :///////    \\\\\\\\\\\\\\\\\\\\        //////////    \\\\\\\\\\\\\\\\\\\\        ///:
+                       ://////     \\\\\\\\\\\\\\\\\\\\\\       /////////     \\\\\\\\\\\\\\\\\\\\\\       ///:
                        ://////     \\\\\\\\\\\\\\\\\\\\\\      //////////     \\\\\\\\\\\\\\\\\\\\\\      ////:
                        ://///       \\\\\\\\\\\\\\\\\\\\      /////////       \\\\\\\\\\\\\\\\\\\\      ////:
                        ://///       \\\\\\\\\\\\\\\\\\\\\\    //////////       \\\\\\\\\\\\\\\\\\\\\\    /////:

@@ -2,7 +2,7 @@
 //
 // Driving times are added as exact fractions, so that rounding can't build up along the road.
 import big { Nat }
-import ./road { Both, Direction, Fraction, Road, Site, longest_drive, max_sites }
+import ./road { Both, Direction, Fraction, Road, Site, Span, Tenths, longest_drive, max_sites }
 
 // Each site comes with at most a link and a lane.
 pub const longest_journey = 2 * max_sites * longest_drive
@@ -130,6 +130,33 @@ fn Stopwatch.arrival(self) -> Arrival {
   division = @numerator.div_rem(@denominator) else panic("no speed is zero")
   earliest = Int(division.quotient.to_u64() else panic("no journey is that long"))
   Arrival { earliest, latest: if division.remainder.is_zero() { earliest } else { earliest + 1 } }
+}
+
+// Returns the reading, rounded up to a tenth, as a clock that wraps around would show it.
+fn Stopwatch.clock_time(self, cycle: Tenths) -> Span {
+  proved require reading(self).denominator > 0
+
+  tenths = @numerator.div_rem(@denominator) else panic("no speed is zero")
+  laps = tenths.quotient.div_rem(Nat.from_u64(u64(cycle))) else panic("no cycle is zero")
+  earliest = Int(laps.remainder.to_u64() else panic("it's less than the cycle"))
+  if tenths.remainder.is_zero() { earliest } else { (earliest + 1) % cycle }
+}
+
+// Returns the clock's time at the start of a journey, which is 0, and after each of its legs. A leg
+// that's none takes no time. The sums are exact, and each is then rounded up.
+pub fn clock_times(legs: [Fraction?], cycle: Tenths) -> List<Span> {
+  claim result.size == legs.size + 1
+
+  var watch = Stopwatch()
+  var found: List<Span> = [0]
+  for at, leg in legs {
+    invariant found.size == at + 1 and reading(watch).denominator > 0
+
+    if leg is some(time) { watch.add(time) }
+    found.push(watch.clock_time(cycle))
+  }
+
+  found
 }
 
 fn outbound_arrivals(road: Road) -> List<Arrival> {

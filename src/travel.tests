@@ -41,3 +41,8 @@ test "a hundred different speeds don't overflow" {
   expect times(text, :outbound)[100] == (18_674, 18_675)
   expect times(text, :inbound)[0] == (18_674, 18_675)
 }
+
+test "a clock's times are summed exactly, rounded up and then wrapped" {
+  third = Fraction { numerator: 10, denominator: 3 }
+  expect clock_times([third, none, third, third, third], 7) == [0, 4, 4, 0, 3, 0]
+}

@@ -98,7 +98,9 @@ class Chart:
         assert found == {column: self.instants[column] for column in labeled}, self.axis
 
     def columns_during(self, start, duration):
-        return [(instant - start) % self.cycle < duration for instant in self.instants]
+        # Long fractions are slow. All else is whole, so a half can stand for any fractional part.
+        halves = floor(start) + ceil(start)
+        return [(2 * time - halves) % (2 * self.cycle) < 2 * duration for time in self.instants]
 
     def next_row(self, edge):
         """Returns the words to the left of the frame, the cells, and where each band is marked."""
