@@ -8,7 +8,7 @@ against distance, and the signals that pinch each band.
     tmp/greenwave examples/valley.road
 
 With no file, it reads standard input. It exits with 0 for a plan, 1 if there's no two-way band, 2
-for bad input, and 3 if its output is lost.
+for bad input, and 3 if the answer can't be written. A closed pipe, as with `| head`, ends it with 141.
 
 ## Describing a road
 
@@ -122,9 +122,10 @@ Proved of the plan, for every road that's accepted:
 
 Proved of what's printed:
 
-- When a road has been read and the command exits with 0, it has printed the report of that plan,
-  and nothing else. When it exits with 1, it has printed that there's no two-way band, and there's
-  none.
+- Once the command line has been accepted, the command returns 2 unless it has read a road. For a
+  road, it returns 3 just when writing the answer fails.
+- Otherwise it returns 0, and has printed the report of that plan and nothing else. Or it returns 1,
+  and has printed that there's no two-way band, and there's none in whole tenths of a second.
 - The table has a row for each signal and direction. Every cell has the right text, digit for digit,
   under the right heading: the name, the direction, the distance, the offset, the green, when it
   ends, and the all-red that follows. **The proof stops at the cells.** A library pads them into
@@ -144,5 +145,6 @@ Only tested:
 - What the chart draws. A script works out every row and axis label afresh, in exact fractions, on
   roads of up to 2,000 sites, and allows for no error.
 - The layout of the table. The same script reads every column back from the built program's output.
-- That the exit code is 3 only if output is lost, which band gets an odd tenth, and that a band is
-  placed away from the edges of a green where it has room.
+- Which band gets an odd tenth, and that a band is placed away from the edges of a green where it
+  has room. On tiny roads, every other setting of each site is tried, and none pinches less.
+- The exit codes for `--help`, a wrong option and a closed pipe, which come from libraries.

@@ -21,7 +21,8 @@ import ./solver
 //   single-lane Bridge: length 90 m, speed 30 km/h, green 24/20 s, all-red 14 s
 //
 // A pair such as 24/20 is outbound, in the order of the file, and then inbound.
-// Exits with 1 if there's no two-way band, 2 for bad input, and 3 if output is lost.
+// Exits with 1 if there's no two-way band, 2 for bad input, and 3 if the answer can't be written.
+// A closed pipe ends it with 141.
 data Options { file: cli.FileOrDash? }
 
 Options is cli.Cli { file as "FILE" }
@@ -42,6 +43,7 @@ fn print(text: Str, exit_code: u8) -> u8 {
 
 fn print_plan(road: Road) -> u8 {
   claim result == 0 or result == 1 or result == 3
+  claim (result == 3) == (io.with_stdout failed)
   claim if result == 0 {
     solver.solve(road) is some(plan) and io.printed() == report.describe(road, plan)
   }
@@ -64,6 +66,9 @@ fn main() -> u8 {
 
   claim after road_file.parse(_) returned _ { print_plan called }
   claim every print_plan(_) returned exit_code { result == exit_code }
+
+  // Bad input is never taken for a plan, or for a road that has no band.
+  claim print_plan called or result == 2 or cli.read<Options> failed
 
   options = cli.read<Options>("greenwave") catch e { return cli.report(e) }
   road = road_file.parse(read_input(options.file)) catch e {

@@ -104,6 +104,12 @@ test "bad input gets a message and no plan" with scenarios {
   })
 }
 
+test "a wrong command line is bad input" with scenarios {
+  with_tool(() => {
+    expect run_command("in --fast") == refusal("unknown option --fast (see --help)")
+  })
+}
+
 test "the help shows the format" with scenarios {
   with_tool(() => {
     expect run_command("--help").stdout.contains("single-lane Bridge: length")

@@ -33,6 +33,8 @@ expect_text out 'No two-way band'
 expect_exit 3 sh -c '"$PROGRAM" in > /dev/full'
 expect_text err 'the output is incomplete'
 
+sed 's/300 m/150 m/' in | expect_exit 3 sh -c '"$PROGRAM" > /dev/full'
+
 expect_exit 2 "$PROGRAM" missing
 expect_text err 'no such file or folder'
 
