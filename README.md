@@ -100,7 +100,8 @@ after the last. Those are the greens to lengthen, or the sites to move.
 
 The two bands have the largest possible total, shared as evenly as the greens allow. Driving times
 are exact fractions. Offsets and the edges of bands are whole tenths of a second, rounded so that a
-band is never overstated. Queues and acceleration aren't modeled.
+band is never overstated. Queues and acceleration aren't modeled, so **check that the road after a
+single lane can hold the queue at the next signal.**
 
 ## What's proved, and what's tested
 
@@ -115,7 +116,7 @@ Proved of the plan, for every road that's accepted:
 
 - A lane's two greens never overlap, and at least the stated all-red follows each.
 - Of two opposing cars that enter a lane on green at its stated speeds, one has driven its whole
-  length before the other goes in.
+  length before the other goes in. That assumes that no queue holds it up.
 - A car at the stated speeds, at any instant inside a band, finds every signal green.
 - Among safe plans in whole tenths of a second, none has a larger total of the two widths, or a
   wider narrower band. If any of them has a two-way band, the solver finds one.
@@ -136,7 +137,8 @@ Proved of what's printed:
 
 It's also proved that no input makes the command crash or loop forever, in its own code or in the
 libraries that it calls. That doesn't cover running out of memory or waiting for input that never
-ends, and it doesn't say how long a road takes to solve.
+ends, and it doesn't say how long a road takes to solve. That grows with the square of the number of
+sites: 1,000 take well under a second, and 10,000 a few seconds.
 
 Only tested:
 
