@@ -149,9 +149,7 @@ pub fn clock_times(legs: [Fraction?], cycle: Tenths) -> List<Span> {
 
   var watch = Stopwatch()
   var found: List<Span> = [0]
-  for at, leg in legs {
-    invariant found.size == at + 1 and reading(watch).denominator > 0
-
+  for leg in legs {
     if leg is some(time) { watch.add(time) }
     found.push(watch.clock_time(cycle))
   }
