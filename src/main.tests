@@ -71,6 +71,72 @@ test "prints the plan for a file or for standard input" with scenarios {
   })
 }
 
+test "warns of a queue that could back into a lane, after the whole plan" with scenarios {
+  input = """
+    cycle: 80 s
+    single-lane Bridge: length 110 m, speed 30 km/h, green 24 s, all-red 15 s
+    road: length 20 m, speed 30 km/h
+    single-lane Culvert: length 60 m, speed 30 km/h, green 28 s, all-red 10 s
+    """
+  stdout = """
+    Cycle: 80 s. Times are in seconds on the clock that the signals share.
+
+    Signal   Traffic   At (m)  Offset  Green  Green ends  Then all-red
+    Bridge   outbound       0     0.0   24.0        24.0          17.0
+    Bridge   inbound      110    41.0   24.0        65.0          15.0
+    Culvert  outbound     130     2.5   28.0        30.5          10.0
+    Culvert  inbound      190    40.5   28.0        68.5          14.0
+
+                     m   0       20      40      60      0       20      40      60      s
+    Bridge (out)     0  |\\\\\\\\\\\\....######################\\\\\\\\\\\\....######################|
+                        : \\\\\\\\\\\\                  //////  \\\\\\\\\\\\                  ////// :
+                        : \\\\\\\\\\\\                  //////  \\\\\\\\\\\\                  ////// :
+                        : \\\\\\\\\\\\                  //////  \\\\\\\\\\\\                  ////// :
+                        :  \\\\\\\\\\\\                //////    \\\\\\\\\\\\                //////  :
+                        :  \\\\\\\\\\\\                //////    \\\\\\\\\\\\                //////  :
+                        :  \\\\\\\\\\\\                //////    \\\\\\\\\\\\                //////  :
+                        :   \\\\\\\\\\\\               /////      \\\\\\\\\\\\               /////   :
+                        :   \\\\\\\\\\\\              //////      \\\\\\\\\\\\              //////   :
+                        :   \\\\\\\\\\\\              //////      \\\\\\\\\\\\              //////   :
+                        :    \\\\\\\\\\\\             /////        \\\\\\\\\\\\             /////    :
+                        :    \\\\\\\\\\\\            //////        \\\\\\\\\\\\            //////    :
+                        :    \\\\\\\\\\\\            //////        \\\\\\\\\\\\            //////    :
+                        :     \\\\\\\\\\\\           /////          \\\\\\\\\\\\           /////     :
+                        :     \\\\\\\\\\\\          //////          \\\\\\\\\\\\          //////     :
+                        :     \\\\\\\\\\\\          //////          \\\\\\\\\\\\          //////     :
+    Bridge (in)    110  |#################..../////#######################..../////######|
+                        |      \\\\\\\\\\\\        //////            \\\\\\\\\\\\        //////      |
+                        |      \\\\\\\\\\\\        //////            \\\\\\\\\\\\        //////      |
+    Culvert (out)  130  |#......\\\\\\\\\\\\####################......\\\\\\\\\\\\###################|
+                        :       \\\\\\\\\\\\      //////              \\\\\\\\\\\\      //////       :
+                        :       \\\\\\\\\\\\      //////              \\\\\\\\\\\\      //////       :
+                        :        \\\\\\\\\\\\     //////               \\\\\\\\\\\\     //////       :
+                        :        \\\\\\\\\\\\    //////                \\\\\\\\\\\\    //////        :
+                        :        \\\\\\\\\\\\    //////                \\\\\\\\\\\\    //////        :
+                        :         \\\\\\\\\\\\   //////                 \\\\\\\\\\\\   //////        :
+                        :         \\\\\\\\\\\\  //////                  \\\\\\\\\\\\  //////         :
+                        :         \\\\\\\\\\\\  //////                  \\\\\\\\\\\\  //////         :
+    Culvert (in)   190  |#################//////.....#####################//////.....####|
+
+    \\ outbound band   / inbound band   X both   . green   # red   : single lane
+
+    The outbound band is 14.9 s wide, and passes Bridge from 0.0 until 14.9.
+      Pinched at the front by: Bridge
+      Pinched at the back by:  Culvert
+
+    The inbound band is 14.9 s wide, and passes Culvert from 40.5 until 55.4.
+      Pinched at the front by: Culvert
+      Pinched at the back by:  Bridge
+
+    Warning: the outbound queue at Culvert could back into Bridge: it needs 72 m, and has 20 m.
+    Warning: the inbound queue at Bridge could back into Culvert: it needs 84 m, and has 20 m.
+
+    """
+  with_tool(() => {
+    expect run_command("", input: input) == CommandResult { stdout }
+  })
+}
+
 test "says so if there's no two-way band" with scenarios {
   input = """
     cycle: 60 s
