@@ -5,6 +5,7 @@ import ./clock { wrap_part, wrapped }
 import ./numbers { fixed, fixed_text, short, short_text }
 import ./pinches { pinches_back, pinches_front }
 import ./plans { Plan, has_band, is_green_wave, is_on_the_clock, is_safe }
+import ./queues { cars_let_in, could_back_into, next_site, queue_length, room_beyond }
 import ./road { Direction, Road, position }
 
 pub const no_band = """
@@ -36,6 +37,7 @@ pub fn describe(road: Road, plan: Plan) -> Text {
       + summary_text(road, plan, :outbound)
       + "\n"
       + summary_text(road, plan, :inbound)
+      + warnings_text(road)
 
   sections = [
     "Cycle: {short(road.cycle)} s. {clock_note}\n",
@@ -183,4 +185,33 @@ fn names(road: Road, sites: [Size]) -> Text {
   claim result == names_text(road, sites)
 
   sites.map(at => road.sites[at].name).join(", ")
+}
+
+// The warnings come after an empty line. If there are none, there's no empty line either.
+spec fn warnings_text(road: Road) -> [u8] {
+  lines = warning_lines(road, road.sites.size)
+  if lines.is_empty() { [] } else { "\n" + lines }
+}
+
+// The warnings about the first `count` sites.
+spec fn warning_lines(road: Road, count: Int) -> [u8] {
+  if count <= 0 { return [] }
+  warning_lines(road, count - 1)
+    + warning_text(road, count - 1, :outbound)
+    + warning_text(road, count - 1, :inbound)
+}
+
+spec fn warning_text(road: Road, at: Int, direction: Direction) -> [u8] {
+  if not could_back_into(road, at, direction) { return [] }
+  "Warning: the "
+    + direction.name
+    + " queue at "
+    + name_of(road, next_site(at, direction))
+    + " could back into "
+    + name_of(road, at)
+    + ": it needs "
+    + short_text(queue_length(cars_let_in(road.sites[at].green.get(direction))))
+    + " m, and has "
+    + short_text(room_beyond(road, at, direction))
+    + " m.\n"
 }

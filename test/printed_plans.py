@@ -154,12 +154,30 @@ def check_chart(chart, sites, links, table, fronts):
     assert not chart.rows
 
 
+def meters(distance):
+    return written(distance).removesuffix(".0")
+
+
+def queue_warnings(sites, links):
+    """Counts the cars that each lane's greens let in, and those that the road beyond can hold."""
+    for at, (greens, lane, _) in enumerate(sites):
+        for side, following in enumerate([at + 1, at - 1]):
+            if lane is NO_LANE or following not in range(len(sites)):
+                continue
+            cars, room = ceil(greens[side] / 2), links[min(at, following)].length
+            if cars > room // 6:
+                yield (
+                    f"Warning: the {DIRECTIONS[side]} queue at S{following} could back into S{at}: "
+                    f"it needs {meters(6 * cars)} m, and has {meters(room)} m.\n"
+                )
+
+
 def check_road(count, cycle, new_link, new_lane):
     """Returns whether the road has a two-way band."""
     text, sites, links = make_road(count, cycle, new_link, new_lane)
     run = subprocess.run([os.environ["PROGRAM"]], input=text, capture_output=True, text=True)
     if run.stdout.startswith("No two-way band"):
-        assert run.returncode == 1
+        assert run.returncode == 1 and "Warning" not in run.stdout
         return False
     assert run.returncode == 0, run.stderr
 
@@ -200,6 +218,10 @@ def check_road(count, cycle, new_link, new_lane):
                 back.add(f"S{at}")
         assert (front, back) == (set(summary[5].split(", ")), set(summary[6].split(", ")))
 
+    # Nothing else follows the last band's summary.
+    warnings = "".join(queue_warnings(sites, links))
+    assert run.stdout[summary.end() :] == (warnings and "\n" + warnings), text
+
     check_chart(Chart(run.stdout, cycle, widths, rows[-1][0]), sites, links, rows, fronts)
     return True
 
@@ -233,5 +255,25 @@ assert check_road(
     3,
     Fraction("999999.9"),
     lambda: stretch(between(50, 900), 20, 70),
+    lambda: stretch(between(10, 70), 20, 40),
+)
+
+# Sites that are close, on roads that hold a whole number of cars or miss it by a tenth of a meter.
+found = [
+    check_road(
+        rng.randint(2, 5),
+        between(90, 150),
+        lambda: stretch(6 * rng.randint(8, 26) + rng.choice([-TENTH, 0, TENTH]), 20, 70),
+        lambda: stretch(between(10, 70), 20, 40),
+    )
+    for _ in range(300)
+]
+assert True in found and False in found
+
+# The longest queues, on the shortest roads.
+assert check_road(
+    200,
+    Fraction(1_000_000),
+    lambda: stretch(TENTH, 20, 70),
     lambda: stretch(between(10, 70), 20, 40),
 )

@@ -1,0 +1,35 @@
+// Finds where the cars that a single lane's green lets in may not all fit on the road beyond it.
+//
+// The planner gives no traffic volumes, so every green is taken to be full. Offsets play no part.
+import ./road { Direction, Road, position }
+
+// A green lets in a car every 2 s, rounded up to whole cars.
+pub spec fn cars_let_in(green: Int) -> Int { (green + 19) / 20 }
+
+// Each waiting car takes 6 m.
+pub spec fn queue_length(cars: Int) -> Int { 60 * cars }
+
+pub spec fn next_site(at: Int, direction: Direction) -> Int {
+  if direction is :outbound { at + 1 } else { at - 1 }
+}
+
+// Says whether site `at` is a single lane whose cars go on to meet another signal.
+pub spec fn is_lane_before_a_signal(road: Road, at: Int, direction: Direction) -> Bool {
+  0 <= at < road.sites.size
+    and road.sites[at].lane is not none
+    and 0 <= next_site(at, direction) < road.sites.size
+}
+
+// The distance from where cars leave site `at` to their next signal, by the table's positions.
+pub spec fn room_beyond(road: Road, at: Int, direction: Direction) -> Int {
+  match direction {
+    :outbound => position(road, at + 1, :outbound) - position(road, at, :inbound)
+    :inbound => position(road, at, :outbound) - position(road, at - 1, :inbound)
+  }
+}
+
+pub spec fn could_back_into(road: Road, at: Int, direction: Direction) -> Bool {
+  is_lane_before_a_signal(road, at, direction)
+    and queue_length(cars_let_in(road.sites[at].green.get(direction)))
+      > room_beyond(road, at, direction)
+}
