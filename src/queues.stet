@@ -1,7 +1,32 @@
 // Finds where the cars that a single lane's green lets in may not all fit on the road beyond it.
 //
 // The planner gives no traffic volumes, so every green is taken to be full. Offsets play no part.
-import ./road { Direction, Road, position }
+import ./road { Direction, Road, Tenths, position }
+
+const time_per_car = 20  // tenths of a second
+const car_length = 60    // tenths of a meter
+
+// A queue that waits at the site `waits_at`, and needs more road than there is.
+pub data Overflow { waits_at: Size, needed: Int, room: Tenths }
+
+// Checks the road on which this direction's cars leave site `at`.
+pub fn overflow(road: Road, at: Size, direction: Direction) -> Overflow? {
+  proved require at < road.sites.size
+  claim (result is not none) == could_back_into(road, at, direction)
+  claim if result is some(found) {
+    found.waits_at == next_site(at, direction)
+      and found.needed == queue_length(cars_let_in(road.sites[at].green.get(direction)))
+      and found.room == room_beyond(road, at, direction)
+  }
+
+  site = road.sites[at]
+  next = if direction is :outbound { at + 1 } else { at - 1 }
+  if site.lane is none or not (0 <= next < road.sites.size) { return none }
+
+  needed = site.green.get(direction).ceil_div(time_per_car) * car_length
+  room = road.links[min(at, next)].length
+  if room < needed { Overflow { waits_at: next, needed, room } } else { none }
+}
 
 // A green lets in a car every 2 s, rounded up to whole cars.
 pub spec fn cars_let_in(green: Int) -> Int { (green + 19) / 20 }

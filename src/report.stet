@@ -47,7 +47,7 @@ pub fn describe(road: Road, plan: Plan) -> Text {
     band_summary(road, plan, :inbound),
   ]
 
-  sections.join("\n")
+  sections.join("\n") + warnings(road)
 }
 
 // Says whether a row of the table is right for the signal at site `at` that faces `direction`.
@@ -214,4 +214,29 @@ spec fn warning_text(road: Road, at: Int, direction: Direction) -> [u8] {
     + " m, and has "
     + short_text(room_beyond(road, at, direction))
     + " m.\n"
+}
+
+fn warnings(road: Road) -> Text {
+  claim result == warnings_text(road)
+
+  var lines = ""
+  for at in 0..road.sites.size {
+    invariant lines == warning_lines(road, at)
+
+    lines += warning(road, at, :outbound)
+    lines += warning(road, at, :inbound)
+  }
+
+  if lines.is_empty() { "" } else { "\n{lines}" }
+}
+
+// Returns no text if there's nothing to warn of.
+fn warning(road: Road, at: Size, direction: Direction) -> Text {
+  proved require at < road.sites.size
+  claim result == warning_text(road, at, direction)
+
+  overflow = queues.overflow(road, at, direction) else return ""
+  queue = "the {direction.name} queue at {road.sites[overflow.waits_at].name}"
+  lengths = "it needs {short(overflow.needed)} m, and has {short(overflow.room)} m"
+  "Warning: {queue} could back into {road.sites[at].name}: {lengths}.\n"
 }
