@@ -58,3 +58,21 @@ pub spec fn could_back_into(road: Road, at: Int, direction: Direction) -> Bool {
     and queue_length(cars_let_in(road.sites[at].green.get(direction)))
       > room_beyond(road, at, direction)
 }
+
+// What that means for the cars. One enters as the green starts, and another every 2 s while it
+// lasts. If the next signal stops them all, the tail of one is left in the lane just when the
+// planner is warned.
+pub proof fn a_blocked_lane_is_warned_of(road: Road, at: Size, direction: Direction) {
+  require is_lane_before_a_signal(road, at, direction)
+  claim could_back_into(road, at, direction)
+    == any cars_ahead: Int { blocks_the_lane(road, at, direction, cars_ahead) }
+
+  spec last_car = cars_let_in(road.sites[at].green.get(direction)) - 1
+  prove could_back_into(road, at, direction) == blocks_the_lane(road, at, direction, last_car)
+}
+
+spec fn blocks_the_lane(road: Road, at: Int, direction: Direction, cars_ahead: Int) -> Bool {
+  0 <= at < road.sites.size
+    and 0 <= cars_ahead * 20 < road.sites[at].green.get(direction)
+    and (cars_ahead + 1) * 60 > room_beyond(road, at, direction)
+}
