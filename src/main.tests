@@ -1,5 +1,5 @@
 // These tests run the real main on a simulated machine.
-import server/scenarios { CommandResult, run_command, start_command }
+import server/scenarios { CommandResult, run_command, start_command, write_file }
 
 const two_sites = """
   cycle: 60 s
@@ -137,6 +137,151 @@ test "warns of a queue that could back into a lane, after the whole plan" with s
   })
 }
 
+// Returns what follows the chart and its legend.
+fn ending_of(plan: CommandResult) -> Text {
+  expect plan.exit_code == 0 and plan.stderr == ""
+  plan.stdout.cut_text(": single lane\n\n").1 else panic("expected the chart's legend")
+}
+
+test "an exact fit in one direction leaves the warning in the other" with scenarios {
+  input = """
+    cycle: 80 s
+    single-lane Bridge: length 110 m, speed 30 km/h, green 24 s, all-red 15 s
+    road: length 72 m, speed 30 km/h
+    single-lane Culvert: length 60 m, speed 30 km/h, green 28 s, all-red 10 s
+    """
+  ending = """
+    The outbound band is 8.6 s wide, and passes Bridge from 0.0 until 8.6.
+      Pinched at the front by: Bridge
+      Pinched at the back by:  Culvert
+
+    The inbound band is 8.6 s wide, and passes Culvert from 40.5 until 49.1.
+      Pinched at the front by: Culvert
+      Pinched at the back by:  Bridge
+
+    Warning: the inbound queue at Bridge could back into Culvert: it needs 84 m, and has 72 m.
+
+    """
+  with_tool(() => { expect ending_of(run_command("", input: input)) == ending })
+}
+
+test "a road that holds both queues adds nothing, not even an empty line" with scenarios {
+  input = """
+    cycle: 80 s
+    single-lane Bridge: length 110 m, speed 30 km/h, green 24 s, all-red 15 s
+    road: length 84 m, speed 30 km/h
+    single-lane Culvert: length 60 m, speed 30 km/h, green 28 s, all-red 10 s
+    """
+  ending = """
+    The outbound band is 7.7 s wide, and passes Bridge from 16.3 until 24.0.
+      Pinched at the front by: Culvert
+      Pinched at the back by:  Bridge
+
+    The inbound band is 7.7 s wide, and passes Culvert from 21.8 until 29.5.
+      Pinched at the front by: Bridge
+      Pinched at the back by:  Culvert
+
+    """
+  with_tool(() => { expect ending_of(run_command("", input: input)) == ending })
+}
+
+test "a part of a car counts as a whole one, in a queue at a plain signal too" with scenarios {
+  input = """
+    cycle: 80 s
+    single-lane Bridge: length 110 m, speed 30 km/h, green 24.1/20 s, all-red 15 s
+    road: length 77.9 m, speed 30 km/h
+    signal Quarry Gate: green 60 s
+    """
+  ending = """
+    The outbound band is 24.1 s wide, and passes Bridge from 0.0 until 24.1.
+      Pinched at the front by: Bridge
+      Pinched at the back by:  Bridge
+
+    The inbound band is 19.9 s wide, and passes Quarry Gate from 32.8 until 52.7.
+      Pinched at the front by: Bridge
+      Pinched at the back by:  Bridge
+
+    Warning: the outbound queue at Quarry Gate could back into Bridge: it needs 78 m, and has 77.9 m.
+
+    """
+  with_tool(() => { expect ending_of(run_command("", input: input)) == ending })
+}
+
+test "each direction is checked with its own green and its own road" with scenarios {
+  input = """
+    cycle: 90 s
+    signal Mill Lane: green 70 s
+    road: length 65.5 m, speed 20 mph
+    single-lane Bridge: length 40 m, speed 30 km/h, green 30/21 s, all-red 8 s
+    road: length 50 m, speed 20 mph
+    signal School: green 70 s
+    """
+  ending = """
+    The outbound band is 29.9 s wide, and passes Mill Lane from 30.5 until 60.4.
+      Pinched at the front by: Bridge
+      Pinched at the back by:  Bridge
+
+    The inbound band is 20.9 s wide, and passes School from 81.8 until 12.7.
+      Pinched at the front by: Bridge
+      Pinched at the back by:  Bridge
+
+    Warning: the outbound queue at School could back into Bridge: it needs 90 m, and has 50 m.
+    Warning: the inbound queue at Mill Lane could back into Bridge: it needs 66 m, and has 65.5 m.
+
+    """
+  with_tool(() => {
+    write_file("works.road", input)
+    expect ending_of(run_command("works.road")) == ending
+  })
+}
+
+test "warnings are in the order of the lanes, and outbound comes first" with scenarios {
+  input = """
+    cycle: 120 s
+    single-lane West: length 30 m, speed 30 km/h, green 50 s, all-red 6 s
+    road: length 40 m, speed 40 km/h
+    single-lane Middle: length 30 m, speed 30 km/h, green 48/52 s, all-red 6 s
+    road: length 30.5 m, speed 40 km/h
+    single-lane East: length 30 m, speed 30 km/h, green 45 s, all-red 6 s
+    """
+  ending = """
+    The outbound band is 40.4 s wide, and passes West from 0.0 until 40.4.
+      Pinched at the front by: West
+      Pinched at the back by:  East
+
+    The inbound band is 40.4 s wide, and passes East from 60.0 until 100.4.
+      Pinched at the front by: East
+      Pinched at the back by:  West
+
+    Warning: the outbound queue at Middle could back into West: it needs 150 m, and has 40 m.
+    Warning: the outbound queue at East could back into Middle: it needs 144 m, and has 30.5 m.
+    Warning: the inbound queue at West could back into Middle: it needs 156 m, and has 40 m.
+    Warning: the inbound queue at Middle could back into East: it needs 138 m, and has 30.5 m.
+
+    """
+  with_tool(() => { expect ending_of(run_command("", input: input)) == ending })
+}
+
+test "cars that leave a plain signal get no warning" with scenarios {
+  input = """
+    cycle: 60 s
+    signal A: green 30 s
+    road: length 5 m, speed 30 km/h
+    signal B: green 30 s
+    """
+  ending = """
+    The outbound band is 29.4 s wide, and passes A from 0.0 until 29.4.
+      Pinched at the front by: A
+      Pinched at the back by:  B
+
+    The inbound band is 29.4 s wide, and passes B from 0.0 until 29.4.
+      Pinched at the front by: B
+      Pinched at the back by:  A
+
+    """
+  with_tool(() => { expect ending_of(run_command("", input: input)) == ending })
+}
+
 test "says so if there's no two-way band" with scenarios {
   input = """
     cycle: 60 s
@@ -151,6 +296,18 @@ test "says so if there's no two-way band" with scenarios {
     """
   with_tool(() => {
     expect run_command("", input: input) == CommandResult { exit_code: 1, stdout }
+  })
+}
+
+test "a road with no two-way band gets no warnings" with scenarios {
+  input = """
+    cycle: 80 s
+    single-lane Bridge: length 110 m, speed 30 km/h, green 10 s, all-red 30 s
+    road: length 20 m, speed 30 km/h
+    single-lane Culvert: length 60 m, speed 30 km/h, green 10 s, all-red 30 s
+    """
+  with_tool(() => {
+    expect run_command("", input: input) == CommandResult { exit_code: 1, stdout: report.no_band }
   })
 }
 
