@@ -1,12 +1,7 @@
 # Notes
 
 ## Open questions
-- **Can a queue reach back into a single lane?** SPEC.md gives no traffic volumes or car lengths, so we assume that cars leave a lane at its stated speed, and that the road between two sites holds any queue. **That's unsafe where sites are close.** Two lanes 1 m apart are accepted, and a car that enters the first on green, outside the band, can be held there by the second's red while opposing traffic gets its green. Given a shortest safe gap, we could refuse such a road.
-- **Is there an amber?** SPEC.md names none, so a signal is either green or not. Where the signals show amber, the planner has to add it to the all-red.
-- **Do the controllers take tenths of a second?** We assume so. Offsets that are rounded to whole seconds no longer give the printed bands. Finer ones could add a few tenths of a second to the two bands' total, and so find a band of 0.1 or 0.2 s where we report none.
-- **What is "widest" when the two directions compete?** We take the largest total of the two widths, shared as evenly as the greens allow. Neither direction can be given priority.
-- **What if an all-red is too short to drive through its lane?** We refuse the road and say how long it has to be, and don't lengthen it unasked.
-- **Should a signal's shorter green be free to start later?** At a `signal` with a pair of greens, both start together. Letting the shorter one start later could widen the bands: with a 60 s cycle, and greens of 20 s and 40/20 s that are 25 s apart, from 15 s each to 20 s.
+None.
 
 ## Rules that must always hold
 1. Opposing traffic is never given the same single lane at once.
@@ -15,8 +10,20 @@
 4. No other safe offsets give a wider two-way band, with the offsets and the bands' edges in whole tenths of a second.
 5. I'm told that there's no two-way band when there is none in whole tenths, and only then.
 6. The offsets, the chart and the pinching signals that I'm shown all describe the same plan.
+7. Every printed plan warns me of each lane and direction whose green lets in more cars than the road beyond can hold, and of no other.
+8. A warning never changes an offset, a band, the chart or the exit code.
 
 ## Other rules
+The owner has settled these:
+- Sites that are too close for a queue get a warning, by the rule in README.md, and aren't refused.
+- Amber is part of the all-red.
+- Whole tenths of a second are fine enough, and rules 4 and 5 stand as worded.
+- "Widest" is the largest total of the two widths, shared as evenly as the greens allow.
+- An all-red that's too short to drive through its lane is refused.
+- A plain signal's two greens start together.
+- Names may hold commas, and all else that the rule on names below allows.
+
+And the rest:
 - The clock starts when the first outbound signal turns green.
 - A band or a green includes the instant that it starts, and not the instant that it ends.
 - Time that a single lane's greens and all-reds leave over in the cycle lengthens its all-reds, in whichever split suits the bands. It never lengthens a green.

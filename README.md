@@ -2,7 +2,8 @@
 
 Chooses the offsets for temporary traffic signals that share a cycle, so that the widest band of cars
 can drive the road in both directions without stopping. It prints the offsets, a chart of time
-against distance, and the signals that pinch each band.
+against distance, and the signals that pinch each band. It warns if a queue could back into a single
+lane.
 
     stet build -o tmp/greenwave
     tmp/greenwave examples/valley.road
@@ -100,8 +101,37 @@ after the last. Those are the greens to lengthen, or the sites to move.
 
 The two bands have the largest possible total, shared as evenly as the greens allow. Driving times
 are exact fractions. Offsets and the edges of bands are whole tenths of a second, rounded so that a
-band is never overstated. Queues and acceleration aren't modeled, so **check that the road after a
-single lane can hold the queue at the next signal.**
+band is never overstated. The bands take no account of queues or acceleration.
+
+## Queue warnings
+
+Cars that leave a single lane may meet red at the next signal. If the road between can't hold them
+all, the last are still in the lane when the opposing signal turns green. Where that could happen,
+the plan ends with warnings, such as these for two lanes that are 20 m apart:
+
+```
+Warning: the outbound queue at Culvert could back into Bridge: it needs 72 m, and has 20 m.
+Warning: the inbound queue at Bridge could back into Culvert: it needs 84 m, and has 20 m.
+```
+
+The file gives no traffic volumes, so the rule is simple. A lane's green lets in a car every 2 s,
+rounded up to whole cars, and each waiting car takes 6 m. So a green of 24 s needs 72 m, and one of
+24.1 s needs 78 m. Each lane gets a warning for each direction in which the road that its cars leave
+on is shorter than that direction's green needs. An exact fit gets none. The next site may be a plain
+signal or another lane, and the offsets play no part. Cars that leave a plain signal, or the last
+site in their direction, get no warning.
+
+The warnings follow the lanes in the order of the file, outbound before inbound. They change nothing
+else in the plan, and the exit code is still 0.
+
+**Long vehicles, or a queue that grows over several cycles, can need more room than the rule says,**
+so a plan with no warning can still block a lane.
+
+If you get a warning, you can:
+
+- Shorten that green, which is the one at the lane that the queue backs into, in that direction.
+- Move the sites apart.
+- Run two close lanes as one, with a single `single-lane` that covers both and the road between.
 
 ## What's proved, and what's tested
 
@@ -134,6 +164,10 @@ Proved of what's printed:
 - The cycle, and each band's width, first signal and times, are printed as the plan has them.
 - The signals that are listed as pinching a band are just those that do, and each edge has at least
   one.
+- A plan ends with a warning for each lane and direction whose green lets in more cars than the road
+  beyond can hold, at a car every 2 s and 6 m a car, and for no other. The warnings have the right
+  names, distances and order. With none, nothing is added. It isn't proved that real traffic keeps
+  to those figures.
 
 It's also proved that no input makes the command crash or loop forever, in its own code or in the
 libraries that it calls. That doesn't cover running out of memory or waiting for input that never
