@@ -97,7 +97,10 @@ The inbound band is 12.8 s wide, and passes Culvert from 29.0 until 41.8.
 
 A signal's *offset* is when it turns green. Set it to the tenth of a second. A signal *pinches* a
 band if it turns green less than 0.1 s before the first car, or stops being green less than 0.1 s
-after the last. Those are the greens to lengthen, or the sites to move.
+after the last. The pinches show what limits the bands in this plan, but **lengthening one of those
+greens alone often widens nothing,** since another signal or the other direction may limit them just
+as much. Above, 2 s more of either green at Bridge leaves both bands as they are. You may have to
+lengthen several greens or move a site, so run the plan again after each change.
 
 The two bands have the largest possible total, shared as evenly as the greens allow. Driving times
 are exact fractions. Offsets and the edges of bands are whole tenths of a second, rounded so that a
