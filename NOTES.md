@@ -1,17 +1,20 @@
 # Notes
 
 ## Open questions
-None.
+- Should a range that holds only one cycle, such as `80 to 80 s` or `80 to 84 s`, get a list? It gets a list of one line for now, so that every range's answer has the same shape. Only `cycle: 80 s` counts as "a single cycle", which gets none.
 
 ## Rules that must always hold
 1. Opposing traffic is never given the same single lane at once.
-2. No all-red is shorter than I asked for, and every green is as long as I asked for.
+2. No all-red or green is shorter than I asked for. An ordinary `green`, and a plain signal's `red`, are exactly as long as I asked for.
 3. A car at the stated speed, anywhere inside a reported band, meets only green.
-4. No other safe offsets give a wider two-way band, with the offsets and the bands' edges in whole tenths of a second.
-5. I'm told that there's no two-way band when there is none in whole tenths, and only then.
+4. With the plan's cycle and greens, no other safe offsets give a wider two-way band, with the offsets and the bands' edges in whole tenths of a second.
+5. I'm told that there's no two-way band when no cycle tried has one in whole tenths, and only then.
 6. The offsets, the chart and the pinching signals that I'm shown all describe the same plan.
 7. Every printed plan warns me of each lane and direction whose green lets in more cars than the road beyond can hold, and of no other.
-8. A warning never changes an offset, a band, the chart or the exit code.
+8. Once the greens are fitted, a warning never changes an offset, a band, the chart or the exit code.
+9. Fitting never causes a queue warning, and never lengthens a green that's already warned of.
+10. No cycle tried has a larger share than the chosen one, compared exactly, and no shorter one has as large a share.
+11. The plan is just what I'd get by typing in the chosen cycle and its fitted greens.
 
 ## Other rules
 The owner has settled these:
@@ -26,8 +29,10 @@ The owner has settled these:
 And the rest:
 - The clock starts when the first outbound signal turns green.
 - A band or a green includes the instant that it starts, and not the instant that it ends.
-- Time that a single lane's greens and all-reds leave over in the cycle lengthens its all-reds, in whichever split suits the bands. It never lengthens a green.
-- A site is refused if its greens and all-reds don't fit in the cycle, or if its green lasts the whole cycle.
+- Time that a single lane's greens and all-reds leave over in the cycle, after any `green at least` has grown, lengthens its all-reds, in whichever split suits the bands.
+- A site is refused if its stated greens and all-reds don't fit in the longest cycle tried, or if its stated green or red lasts the whole of that cycle. The message is the one for that single cycle.
+- A range has its unit once, after the second number. Its 1,000 cycles include those that are too short.
+- `at least` covers both greens of a pair.
 - A road with more than 1,000,000,000 sites is refused, so that its driving time fits in 64 bits.
 - If the total width is an odd number of tenths, the outbound band gets the extra one where its greens allow.
 - Where a band has room in a green, it's placed away from the edges. Where several plans are equally wide, one is printed, and the pinches are that plan's.
