@@ -1,9 +1,9 @@
+import ./helpers { road_of }
 import ./model { Pace, TinyRoad }
-import ./road_file
 import ./solver
 
 fn chart_of(text: Str) -> Text {
-  road = road_file.parse(text)
+  road = road_of(text)
   draw(road, solver.solve(road) else panic("expected a two-way band"))
 }
 
@@ -45,7 +45,7 @@ test "a band that's narrower than a column shows all along the open road" {
 }
 
 test "the chart shows the plan's lights, and the bands never meet in a lane" (tiny: TinyRoad) {
-  road = road_file.parse(tiny.file())
+  road = road_of(tiny.file())
   plan = solver.solve(road) else return
   chart = draw(road, plan)
   expect chart.lines().all(row => not (row.trim().starts_with(":") and row.has('X')))
@@ -109,7 +109,7 @@ fn EvenRoad.tenths_to(self, row: Int, side: Int) -> Int {
 }
 
 test "every row marks a band just when its cars are there" (even: EvenRoad) {
-  road = road_file.parse(even.file())
+  road = road_of(even.file())
   plan = solver.solve(road) else panic("expected a two-way band")
   chart = draw(road, plan)
   lines = chart.lines()

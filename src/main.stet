@@ -6,6 +6,7 @@ must be proved
 import cli
 import io
 import system
+import ./fitting
 import ./report
 import ./road { Road }
 import ./road_file { Mistake }
@@ -61,7 +62,7 @@ fn main() -> u8 {
   claim never uses Stdout except [print_plan, cli.read, cli.report]
   claim print_plan.calls.size <= 1
   claim before print_plan(road) {
-    any road_file.parse(_) returned parsed { parsed == road }
+    any road_file.parse(_) returned parsed { fitting.fit(parsed, parsed.cycle) == road }
   }
 
   claim after road_file.parse(_) returned _ { print_plan called }
@@ -71,7 +72,7 @@ fn main() -> u8 {
   claim print_plan called or result == 2 or cli.read<Options> failed
 
   options = cli.read<Options>("greenwave") catch e { return cli.report(e) }
-  road = road_file.parse(read_input(options.file)) catch e {
+  scheme = road_file.parse(read_input(options.file)) catch e {
     return match e {
       Mistake { line: some(line), message } => complain(2, "line {line}: {message}")
       Mistake { line: none, message } => complain(2, message)
@@ -79,5 +80,5 @@ fn main() -> u8 {
     }
   }
 
-  print_plan(road)
+  print_plan(fitting.fit(scheme, scheme.cycle))
 }

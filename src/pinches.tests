@@ -1,9 +1,9 @@
+import ./helpers { road_of }
 import ./model { TinyRoad }
-import ./road_file
 import ./solver
 
 fn pinches_of(text: Str, direction: Direction) -> Pinches {
-  road = road_file.parse(text)
+  road = road_of(text)
   find(road, solver.solve(road) else panic("expected a two-way band"), direction)
 }
 
@@ -52,7 +52,7 @@ test "badly spaced signals pinch one edge each" {
 }
 
 test "a signal pinches if it would stop a car just outside the band" (tiny: TinyRoad) {
-  road = road_file.parse(tiny.file())
+  road = road_of(tiny.file())
   plan = solver.solve(road) else return
   for side, direction in Direction.all {
     band = plan.bands.get(direction)
@@ -87,7 +87,7 @@ fn TinyRoad.edges_pinched(self, at: Int, offsets: [Int; 2], plan: Plan) -> Int? 
 }
 
 test "no other safe offsets at a site would pinch fewer edges of the same bands" (tiny: TinyRoad) {
-  plan = solver.solve(road_file.parse(tiny.file())) else return
+  plan = solver.solve(road_of(tiny.file())) else return
   for at, stop in tiny.stops() {
     var possible = List<Int>()
     for first in 0..tiny.cycle() {

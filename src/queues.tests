@@ -1,8 +1,8 @@
-import ./road_file
+import ./helpers { road_of }
 
 // The lane comes first, so only its outbound cars meet another signal.
 fn outbound_overflow(green: Str, length: Str) -> Overflow? {
-  road = road_file.parse("""
+  road = road_of("""
     cycle: 1000000 s
     single-lane Bridge: length 1 m, speed 36 km/h, green {green}/0.1 s, all-red 0.1 s
     road: length {length} m, speed 36 km/h
@@ -26,7 +26,7 @@ test "the shortest green lets in a car, and the longest can outgrow the longest 
 }
 
 test "a lane that's the only site has no queue beyond it" {
-  road = road_file.parse("""
+  road = road_of("""
     cycle: 80 s
     single-lane Bridge: length 110 m, speed 30 km/h, green 24 s, all-red 15 s
     """)

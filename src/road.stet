@@ -1,4 +1,4 @@
-// The road as the planner describes it: sites with signals, and the stretches between them.
+// A road with one cycle and every green known: sites with signals, and the stretches between them.
 //
 // Every number is a count of tenths: of a second, of a meter, or of a unit of speed.
 
@@ -91,35 +91,12 @@ pub data Lane { stretch: Stretch, all_red: Both<Tenths> }
 // turns. Without one, they stand side by side and turn green together.
 pub data Site { name: Text, green: Both<Tenths>, lane: Lane? = none }
 
-// The reasons why a site is refused.
-pub type Unworkable =
-  | never_red
-  | all_red_too_short(direction: Direction, needed: Int)
-  | cycle_too_short(needed: Int)
-  | too_many_sites
-
 pub spec fn is_workable(site: Site, cycle: Int) -> Bool {
   lane = site.lane else return site.green.outbound < cycle and site.green.inbound < cycle
   clears(lane.stretch, :outbound, lane.all_red.outbound)
     and clears(lane.stretch, :inbound, lane.all_red.inbound)
     and site.green.outbound + site.green.inbound + lane.all_red.outbound + lane.all_red.inbound
       <= cycle
-}
-
-fn Site.obstacle(self, cycle: Tenths) -> Unworkable? {
-  claim (result is none) == is_workable(self, cycle)
-
-  lane = @lane else {
-    return if max(@green.outbound, @green.inbound) < cycle { none } else { :never_red }
-  }
-
-  for direction in Direction.all {
-    needed = lane.stretch.time_to_clear(direction)
-    if lane.all_red.get(direction) < needed { return :all_red_too_short(direction, needed) }
-  }
-
-  turns = @green.outbound + lane.all_red.outbound + @green.inbound + lane.all_red.inbound
-  if turns > cycle { :cycle_too_short(turns) } else { none }
 }
 
 // `links[i]` is the two-way stretch between `sites[i]` and `sites[i + 1]`, so lanes can't overlap.
@@ -131,25 +108,12 @@ pub type Road {
   claim @sites.size == @links.size + 1 and @sites.size <= max_sites
   claim every site in @sites { is_workable(site, @cycle) }
 
-pub fn Road.new(cycle: Tenths, take first: Site) -> Road {
-  claim succeeds == is_workable(old first, cycle)
-  claim if succeeds { result.cycle == cycle and result.sites == [old first] }
+pub fn Road.new(cycle: Tenths, take sites: List<Site>, take links: List<Stretch>) -> Road {
+  proved require sites.size == links.size + 1 and sites.size <= max_sites
+  proved require every site in sites { is_workable(site, cycle) }
+  claim result.cycle == cycle and result.sites == old sites and result.links == old links
 
-  if first.obstacle(cycle) is some(obstacle) { fail obstacle }
-  Road { cycle, sites: [first], links: [] }
-}
-
-pub fn Road.extend(edit self, link: Stretch, take site: Site) {
-  claim succeeds == (is_workable(old site, @cycle) and old @sites.size < max_sites)
-  claim @cycle == old @cycle
-  claim if succeeds {
-    @sites == old @sites + [old site] and @links == old @links + [link]
-  }
-
-  if site.obstacle(@cycle) is some(obstacle) { fail obstacle }
-  if @sites.size == max_sites { fail Unworkable.too_many_sites }
-  @links.push(link)
-  @sites.push(site)
+  Road { cycle, sites, links }
 }
 
 // Returns the site whose signal this direction's traffic meets first.

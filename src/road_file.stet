@@ -1,7 +1,8 @@
 // Reads the planner's description of a road. README.md gives the format.
 import unicode
 import ./numbers
-import ./road { Both, Lane, Road, Site, SpeedUnit, Stretch, Tenths, Unworkable, max_sites }
+import ./road { Both, Lane, SpeedUnit, Stretch, Tenths, max_sites }
+import ./scheme { Scheme, StatedSite, Unworkable }
 
 // `line` is none if the mistake is something that the whole file lacks.
 pub data Mistake { line: Int?, message: Text }
@@ -11,12 +12,12 @@ type BadLine { message: Text }
 // What the lines so far have said. `link` is a road that doesn't lead to a site yet.
 type Reader {
   cycle: Tenths? = none,
-  road: Road? = none,
+  scheme: Scheme? = none,
   link: Stretch? = none,
   names: Set<Text> = Set(),
 }
 
-pub fn parse(text: Str) -> Road {
+pub fn parse(text: Str) -> Scheme {
   var reader = Reader {}
   for index, line in text.trim_prefix("\u{feff}").lines() {
     reader.read_line(line) catch BadLine { message } { fail Mistake { line: index + 1, message } }
@@ -26,7 +27,7 @@ pub fn parse(text: Str) -> Road {
     fail Mistake { line: none, message: "the last road doesn't lead to a signal or a single-lane" }
   }
 
-  reader.road else fail Mistake { line: none, message: "there's no signal or single-lane" }
+  reader.scheme else fail Mistake { line: none, message: "there's no signal or single-lane" }
 }
 
 fn is_line_break(c: Char) -> Bool {
@@ -48,17 +49,29 @@ fn Reader.read_line(edit self, line: Str) {
   match keyword {
     "cycle" if name.is_empty() => @set_cycle(details else "")
     "road" => @add_link(Fields.parse(details else "", ["length", "speed"]).stretch())
-    "signal" => {
-      fields = Fields.parse(details else "", ["green"])
-      @add_site(Site { name, green: fields.times("green") })
-    }
-    "single-lane" => {
-      fields = Fields.parse(details else "", ["length", "speed", "green", "all-red"])
-      lane = Lane { stretch: fields.stretch(), all_red: fields.times("all-red") }
-      @add_site(Site { name, green: fields.times("green"), lane })
-    }
+    "signal" => @add_site(parse_signal(name, details else ""))
+    "single-lane" => @add_site(parse_single_lane(name, details else ""))
     else => fail BadLine { message: "expected cycle:, road:, signal NAME: or single-lane NAME:" }
   }
+}
+
+fn parse_signal(name: Str, text: Str) -> StatedSite {
+  fields = Fields.parse(text, ["green", "red"])
+  if not fields.has("red") {
+    return StatedSite { name, timing: :green, times: fields.times("green") }
+  }
+
+  if fields.has("green") {
+    fail BadLine { message: "a signal can give green or red, but not both" }
+  }
+
+  StatedSite { name, timing: :red, times: fields.times("red") }
+}
+
+fn parse_single_lane(name: Str, text: Str) -> StatedSite {
+  fields = Fields.parse(text, ["length", "speed", "green", "all-red"])
+  lane = Lane { stretch: fields.stretch(), all_red: fields.times("all-red") }
+  StatedSite { name, timing: :green, times: fields.times("green"), lane }
 }
 
 fn Reader.set_cycle(edit self, text: Str) {
@@ -67,14 +80,14 @@ fn Reader.set_cycle(edit self, text: Str) {
 }
 
 fn Reader.add_link(edit self, link: Stretch) {
-  if @road is none or @link is not none {
+  if @scheme is none or @link is not none {
     fail BadLine { message: "a road has to follow a signal or a single-lane" }
   }
 
   @link = link
 }
 
-fn Reader.add_site(edit self, site: Site) {
+fn Reader.add_site(edit self, site: StatedSite) {
   cycle = @cycle else fail BadLine { message: "the cycle has to come first, as in cycle: 80 s" }
   if site.name.is_empty() { fail BadLine { message: "expected a name before the colon" } }
   if site.name.chars.any(c => c.is_unsafe_to_print()) {
@@ -86,11 +99,11 @@ fn Reader.add_site(edit self, site: Site) {
   }
 
   {
-    if edit @road is some(so_far) {
+    if edit @scheme is some(so_far) {
       link = @link.take() else fail BadLine { message: "expected a road before {site.name}" }
       so_far.extend(link, site)
     } else {
-      @road = Road(cycle, site)
+      @scheme = Scheme(cycle, site)
     }
   } catch Unworkable(obstacle) {
     fail BadLine { message: explain(obstacle, site.name) }
@@ -100,6 +113,7 @@ fn Reader.add_site(edit self, site: Site) {
 fn explain(obstacle: Unworkable, name: Str) -> Text {
   match obstacle {
     :never_red => "the green at {name} has to be shorter than the cycle"
+    :never_green => "the red at {name} has to be shorter than the cycle"
     :all_red_too_short(direction, needed) =>
       "the {direction.name} all-red at {name} has to be at least {numbers.short(needed)} s, "
         + "or the last car is still in the lane"
@@ -127,6 +141,8 @@ fn Fields.parse(text: Str, keys: [Str]) -> Fields {
 
   Fields { values }
 }
+
+fn Fields.has(self, key: Str) -> Bool { @values.has(key) }
 
 fn Fields.value(self, key: Str) -> Str {
   @values.get(key) else fail BadLine { message: "{key} is missing" }

@@ -28,8 +28,13 @@ test "reads every kind of line" {
 
   expect found.cycle == 800 and found.links == [link]
   expect found.sites == [
-    Site { name: "Mill Lane", green: Both { outbound: 405, inbound: 405 } },
-    Site { name: "Bridge", green: Both { outbound: 240, inbound: 200 }, lane },
+    StatedSite { name: "Mill Lane", timing: :green, times: Both { outbound: 405, inbound: 405 } },
+    StatedSite {
+      name: "Bridge",
+      timing: :green,
+      times: Both { outbound: 240, inbound: 200 },
+      lane,
+    },
   ]
 }
 
@@ -46,19 +51,22 @@ fn written_stretch(stretch: Stretch) -> Text {
 type Short = Int where 1 <= it <= 10_000
 type Long = Int where 360_000 <= it <= 4_000_000
 data Works { length: Short, speed: Both<Tenths>, unit: SpeedUnit, all_red: [Long; 2] }
-data Next { link: Stretch, green: [Short; 2], works: Works? }
+data Next { link: Stretch, green: [Short; 2], works: Works?, gives_red: Bool }
 
 test "every number ends up where the planner put it" (rest: List<Next>) {
   var text = "cycle: 1000000 s\nsignal Start: green 0.1/999999.9 s\n"
-  var sites: List<Site> = [Site { name: "Start", green: Both { outbound: 1, inbound: 9_999_999 } }]
+  var sites: List<StatedSite> = [
+    StatedSite { name: "Start", timing: :green, times: Both { outbound: 1, inbound: 9_999_999 } },
+  ]
   for at, next in rest {
-    var site = Site {
+    var site = StatedSite {
       name: "No. {at}",
-      green: Both { outbound: next.green[0], inbound: next.green[1] },
+      timing: :green,
+      times: Both { outbound: next.green[0], inbound: next.green[1] },
     }
 
     text += "road: {written_stretch(next.link)}\n"
-    green = "green {written_pair(site.green)} s"
+    green = "green {written_pair(site.times)} s"
     if next.works is some(works) {
       lane = Lane {
         stretch: Stretch { length: works.length, speed: works.speed, unit: works.unit },
@@ -68,6 +76,9 @@ test "every number ends up where the planner put it" (rest: List<Next>) {
       site.lane = lane
       all_red = "all-red {written_pair(lane.all_red)} s"
       text += "single-lane {site.name}: {written_stretch(lane.stretch)}, {green}, {all_red}\n"
+    } else if next.gives_red {
+      site.timing = :red
+      text += "signal {site.name}: red {written_pair(site.times)} s\n"
     } else {
       text += "signal {site.name}: {green}\n"
     }
@@ -183,7 +194,17 @@ test "says why a site can't work" {
     == "6: the greens and all-reds at Bridge need a cycle of at least 80.5 s"
 }
 
-// No test could build a road this long. The claims on Road.extend say when one is refused.
+test "only a plain signal gives a red, in place of its green" {
+  expect complaint_after_edit("green 40.5s", "red 79.9 s") == "accepted"
+  expect complaint_after_edit("green 40.5s", each("red 80 s", "red 30/80 s", "red 90/30 s"))
+    == "4: the red at Mill Lane has to be shorter than the cycle"
+  expect complaint_after_edit("green 40.5s", each("green 40 s, red 40 s", "red 9 s, green 9 s"))
+    == "4: a signal can give green or red, but not both"
+  expect complaint_after_edit("green 24/20", each("red 24", "green 24 s, red 20"))
+    == "6: after a colon, and between commas, expected: length, speed, green, all-red"
+}
+
+// No test could build a road this long. The claims on Scheme.extend say when one is refused.
 expect explain(:too_many_sites, "A") == "a road can't have more than 1,000,000,000 sites"
 
 test "damaged input is read or refused, and never hangs" (position: u16, new_byte: u8?) {

@@ -1,9 +1,7 @@
+import ./helpers { road_of }
 import ./model { TinyRoad }
-import ./road_file
 
-fn solved(text: Str) -> Plan {
-  solve(road_file.parse(text)) else panic("expected a two-way band")
-}
+fn solved(text: Str) -> Plan { solve(road_of(text)) else panic("expected a two-way band") }
 
 fn widths(plan: Plan) -> (Int, Int) { (plan.bands.outbound.width, plan.bands.inbound.width) }
 
@@ -38,7 +36,7 @@ test "an odd tenth goes to the outbound band, where its greens allow" {
 
 test "there's no two-way band until each direction gets a tenth of a second" {
   // The two widths add up to the two greens less 30 s, so 15.1 leaves a tenth for only one band.
-  expect solve(road_file.parse(pair("15", 150, each("14", "15", "15.1")))) is none
+  expect solve(road_of(pair("15", 150, each("14", "15", "15.1")))) is none
   expect widths(solved(pair("15", 150, "15.2"))) == (1, 1)
 }
 
@@ -62,7 +60,7 @@ test "a lane's spare time goes to whichever all-red helps the band" {
 
 fn expect_matches_model(tiny: TinyRoad) {
   possible = tiny.two_way_widths()
-  plan = solve(road_file.parse(tiny.file())) else {
+  plan = solve(road_of(tiny.file())) else {
     expect possible.is_empty()
     return
   }

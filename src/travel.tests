@@ -1,7 +1,7 @@
-import ./road_file
+import ./helpers { road_of }
 
 fn times(text: Str, direction: Direction) -> List<(Int, Int)> {
-  arrivals(road_file.parse(text)).map(both => {
+  arrivals(road_of(text)).map(both => {
     arrival = both.get(direction)
     (arrival.earliest, arrival.latest)
   })
