@@ -282,6 +282,46 @@ test "cars that leave a plain signal get no warning" with scenarios {
   with_tool(() => { expect ending_of(run_command("", input: input)) == ending })
 }
 
+// Returns all that's printed but the chart and its legend.
+fn without_chart(plan: CommandResult) -> Text {
+  (before, _) = plan.stdout.cut_text("  m   0 ")
+  before.trim_end() + "\n\n" + ending_of(plan)
+}
+
+test "greens are fitted to a single cycle, which gets no list" with scenarios {
+  input = """
+    cycle: 90.5 s
+    signal School: red 30/25.5 s
+    road: length 400 m, speed 50 km/h
+    single-lane Bridge: length 110 m, speed 30 km/h, green at least 20.5/10 s, all-red 15 s
+    road: length 600 m, speed 50 km/h
+    single-lane Culvert: length 60 m, speed 30 km/h, green 28 s, all-red 10 s
+    """
+  expected = """
+    Cycle: 90.5 s. Times are in seconds on the clock that the signals share.
+
+    Signal   Traffic   At (m)  Offset  Green  Green ends  Then all-red
+    School   outbound       0     0.0   60.5        60.5
+    School   inbound        0     0.0   65.0        65.0
+    Bridge   outbound     400    32.8   41.5        74.3          15.0
+    Bridge   inbound      510    89.3   19.0        17.8          15.0
+    Culvert  outbound    1110    90.3   28.0        27.8          10.0
+    Culvert  inbound     1170    37.8   28.0        65.8          24.5
+
+    The outbound band is 28.0 s wide, and passes School from 5.1 until 33.1.
+      Pinched at the front by: Culvert
+      Pinched at the back by:  Culvert
+
+    The inbound band is 19.0 s wide, and passes Culvert from 38.9 until 57.9.
+      Pinched at the front by: Bridge
+      Pinched at the back by:  Bridge
+
+    """
+  with_tool(() => {
+    expect without_chart(run_command("", input: input)) == expected
+  })
+}
+
 test "says so if there's no two-way band" with scenarios {
   input = """
     cycle: 60 s

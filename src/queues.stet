@@ -1,7 +1,7 @@
 // Finds where the cars that a single lane's green lets in may not all fit on the road beyond it.
 //
 // The planner gives no traffic volumes, so every green is taken to be full. Offsets play no part.
-import ./road { Direction, Road, Tenths, position }
+import ./road { Direction, Road, Span, Tenths, position }
 
 const time_per_car = 20  // tenths of a second
 const car_length = 60    // tenths of a meter
@@ -27,6 +27,9 @@ pub fn overflow(road: Road, at: Size, direction: Direction) -> Overflow? {
   room = road.links[min(at, next)].length
   if room < needed { Overflow { waits_at: next, needed, room } } else { none }
 }
+
+// Returns the longest green whose cars all fit on a road of this length.
+pub fn longest_green(room: Tenths) -> Span { room / car_length * time_per_car }
 
 // A green lets in a car every 2 s, rounded up to whole cars.
 pub spec fn cars_let_in(green: Int) -> Int { (green + 19) / 20 }

@@ -57,6 +57,10 @@ fn Reader.read_line(edit self, line: Str) {
 
 fn parse_signal(name: Str, text: Str) -> StatedSite {
   fields = Fields.parse(text, ["green", "red"])
+  if fields.values.any((_, value) => after_at_least(value) is not none) {
+    fail BadLine { message: "at least is only for the green of a single-lane" }
+  }
+
   if not fields.has("red") {
     return StatedSite { name, timing: :green, times: fields.times("green") }
   }
@@ -71,7 +75,17 @@ fn parse_signal(name: Str, text: Str) -> StatedSite {
 fn parse_single_lane(name: Str, text: Str) -> StatedSite {
   fields = Fields.parse(text, ["length", "speed", "green", "all-red"])
   lane = Lane { stretch: fields.stretch(), all_red: fields.times("all-red") }
+  if after_at_least(fields.value("green")) is some(least) {
+    return StatedSite { name, timing: :green_at_least, times: parse_times("green", least), lane }
+  }
+
   StatedSite { name, timing: :green, times: fields.times("green"), lane }
+}
+
+// Returns the rest of a value that begins with the words "at least".
+fn after_at_least(value: Str) -> Str? {
+  ["at", "least", ..] = value.words().list() else return none
+  value.cut_text("least").1
 }
 
 fn Reader.set_cycle(edit self, text: Str) {
@@ -148,9 +162,7 @@ fn Fields.value(self, key: Str) -> Str {
   @values.get(key) else fail BadLine { message: "{key} is missing" }
 }
 
-fn Fields.times(self, key: Str) -> Both<Tenths> {
-  parse_pair(key, without_unit(key, @value(key), "s"))
-}
+fn Fields.times(self, key: Str) -> Both<Tenths> { parse_times(key, @value(key)) }
 
 fn Fields.stretch(self) -> Stretch {
   length = parse_number("length", without_unit("length", @value("length"), "m"))
@@ -165,6 +177,10 @@ fn Fields.stretch(self) -> Stretch {
 
 fn without_unit(key: Str, text: Str, unit: Str) -> Text {
   text.strip_suffix(unit) else fail BadLine { message: "{key} has to end with its unit, {unit}" }
+}
+
+fn parse_times(key: Str, text: Str) -> Both<Tenths> {
+  parse_pair(key, without_unit(key, text, "s"))
 }
 
 // Reads "24/20", which is outbound and then inbound, or "24" for both.

@@ -50,7 +50,7 @@ fn written_stretch(stretch: Stretch) -> Text {
 // These ranges make every lane workable on the longest cycle. The links can be anything.
 type Short = Int where 1 <= it <= 10_000
 type Long = Int where 360_000 <= it <= 4_000_000
-data Works { length: Short, speed: Both<Tenths>, unit: SpeedUnit, all_red: [Long; 2] }
+data Works { length: Short, speed: Both<Tenths>, unit: SpeedUnit, all_red: [Long; 2], grows: Bool }
 data Next { link: Stretch, green: [Short; 2], works: Works?, gives_red: Bool }
 
 test "every number ends up where the planner put it" (rest: List<Next>) {
@@ -66,7 +66,7 @@ test "every number ends up where the planner put it" (rest: List<Next>) {
     }
 
     text += "road: {written_stretch(next.link)}\n"
-    green = "green {written_pair(site.times)} s"
+    var green = "green {written_pair(site.times)} s"
     if next.works is some(works) {
       lane = Lane {
         stretch: Stretch { length: works.length, speed: works.speed, unit: works.unit },
@@ -74,6 +74,11 @@ test "every number ends up where the planner put it" (rest: List<Next>) {
       }
 
       site.lane = lane
+      if works.grows {
+        site.timing = :green_at_least
+        green = "green at least {written_pair(site.times)} s"
+      }
+
       all_red = "all-red {written_pair(lane.all_red)} s"
       text += "single-lane {site.name}: {written_stretch(lane.stretch)}, {green}, {all_red}\n"
     } else if next.gives_red {
@@ -202,6 +207,19 @@ test "only a plain signal gives a red, in place of its green" {
     == "4: a signal can give green or red, but not both"
   expect complaint_after_edit("green 24/20", each("red 24", "green 24 s, red 20"))
     == "6: after a colon, and between commas, expected: length, speed, green, all-red"
+}
+
+test "only a lane's green can be at least so long" {
+  expect complaint_after_edit("green 24", each("green at least 24", "green  at \t least  24"))
+    == "accepted"
+  expect complaint_after_edit("green 40.5", each("green at least 40", "red at least 40"))
+    == "4: at least is only for the green of a single-lane"
+  expect complaint_after_edit("green 24", each("green at 24", "green at least 24/at least"))
+    == "6: green has to be a number from 0.1 to 1000000, with at most one decimal place"
+  expect complaint_after_edit("all-red", "all-red at least")
+    == "6: all-red has to be a number from 0.1 to 1000000, with at most one decimal place"
+  expect complaint_after_edit("24/20", "at least 30/22.5")
+    == "6: the greens and all-reds at Bridge need a cycle of at least 80.5 s"
 }
 
 // No test could build a road this long. The claims on Scheme.extend say when one is refused.

@@ -2,10 +2,10 @@
 import ./road { Both, Direction, Lane, Stretch, Tenths, clears, max_sites }
 
 // What a site's pair of times stands for.
-pub type Timing = green | red
+pub type Timing = green | green_at_least | red
 
 pub data StatedSite { name: Text, timing: Timing, times: Both<Tenths>, lane: Lane? = none }
-  where lane is none or timing is not :red
+  where if lane is none { timing is not :green_at_least } else { timing is not :red }
 
 // The reasons why a site is refused.
 pub type Unworkable =
