@@ -5,5 +5,5 @@ import ./road_file
 // Returns the road that's solved for a file with a single cycle.
 pub fn road_of(text: Str) -> Road {
   scheme = road_file.parse(text)
-  fitting.fit(scheme, scheme.cycle)
+  fitting.fit(scheme, scheme.cycles.longest())
 }

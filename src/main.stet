@@ -6,11 +6,10 @@ must be proved
 import cli
 import io
 import system
-import ./fitting
 import ./report
-import ./road { Road }
 import ./road_file { Mistake }
-import ./solver
+import ./scheme { Scheme }
+import ./search
 
 // Finds the signal offsets that give the widest green band in both directions along a road.
 //
@@ -42,27 +41,28 @@ fn print(text: Str, exit_code: u8) -> u8 {
   exit_code
 }
 
-fn print_plan(road: Road) -> u8 {
+fn print_plan(scheme: Scheme) -> u8 {
   claim result == 0 or result == 1 or result == 3
   claim (result == 3) == (io.with_stdout failed)
   claim if result == 0 {
-    solver.solve(road) is some(plan) and io.printed() == report.describe(road, plan)
+    search.best_cycle(scheme).chosen is some(best)
+      and io.printed() == report.describe(best.road, best.plan)
   }
 
   claim if result == 1 {
-    solver.solve(road) is none and io.printed() == report.no_band
+    search.best_cycle(scheme).chosen is none and io.printed() == report.no_band
   }
 
-  plan = solver.solve(road) else return print(report.no_band, 1)
-  print(report.describe(road, plan), 0)
+  best = search.best_cycle(scheme).chosen else return print(report.no_band, 1)
+  print(report.describe(best.road, best.plan), 0)
 }
 
 fn main() -> u8 {
   // Apart from the help, all that's printed is the one answer for the road that was read.
   claim never uses Stdout except [print_plan, cli.read, cli.report]
   claim print_plan.calls.size <= 1
-  claim before print_plan(road) {
-    any road_file.parse(_) returned parsed { fitting.fit(parsed, parsed.cycle) == road }
+  claim before print_plan(scheme) {
+    any road_file.parse(_) returned parsed { parsed == scheme }
   }
 
   claim after road_file.parse(_) returned _ { print_plan called }
@@ -80,5 +80,5 @@ fn main() -> u8 {
     }
   }
 
-  print_plan(fitting.fit(scheme, scheme.cycle))
+  print_plan(scheme)
 }

@@ -1,8 +1,11 @@
 // Reads the planner's description of a road. README.md gives the format.
 import unicode
+import ./cycles { BadRange, Cycles, Steps, max_cycles }
 import ./numbers
 import ./road { Both, Lane, SpeedUnit, Stretch, Tenths, max_sites }
 import ./scheme { Scheme, StatedSite, Unworkable }
+
+const default_step = 50  // tenths of a second
 
 // `line` is none if the mistake is something that the whole file lacks.
 pub data Mistake { line: Int?, message: Text }
@@ -11,7 +14,7 @@ type BadLine { message: Text }
 
 // What the lines so far have said. `link` is a road that doesn't lead to a site yet.
 type Reader {
-  cycle: Tenths? = none,
+  cycles: Cycles? = none,
   scheme: Scheme? = none,
   link: Stretch? = none,
   names: Set<Text> = Set(),
@@ -47,12 +50,45 @@ fn Reader.read_line(edit self, line: Str) {
   keyword = heading.words().first() else ""
   name = unicode.trim(heading.trim_prefix(keyword))
   match keyword {
-    "cycle" if name.is_empty() => @set_cycle(details else "")
+    "cycle" if name.is_empty() => @set_cycles(details else "")
     "road" => @add_link(Fields.parse(details else "", ["length", "speed"]).stretch())
     "signal" => @add_site(parse_signal(name, details else ""))
     "single-lane" => @add_site(parse_single_lane(name, details else ""))
     else => fail BadLine { message: "expected cycle:, road:, signal NAME: or single-lane NAME:" }
   }
+}
+
+// Reads "80 s", "60 to 120 s" or "60 to 120 s, step 2 s".
+fn parse_cycles(text: Str) -> Cycles {
+  (first, some(rest)) = text.cut_text("to") else {
+    if text.contains("step") {
+      fail BadLine { message: "a step needs a range, as in cycle: 60 to 120 s, step 2 s" }
+    }
+
+    return :single(parse_time("cycle", text))
+  }
+
+  if first.trim().ends_with("s") {
+    fail BadLine { message: "a range has its unit only at the end, as in cycle: 60 to 120 s" }
+  }
+
+  (last, details) = rest.cut(',')
+  from = parse_number("cycle", first)
+  to = parse_time("cycle", last.trim())
+  step = if details is some(fields) {
+    parse_time("step", Fields.parse(fields, ["step"]).value("step"))
+  } else {
+    default_step
+  }
+
+  :range(Steps(from, to, step) catch BadRange(reason) {
+    fail BadLine {
+      message: match reason {
+        :backward => "a range has to give its shorter cycle first"
+        :too_many_cycles => "a range can't have more than {max_cycles.with_commas()} cycles"
+      },
+    }
+  })
 }
 
 fn parse_signal(name: Str, text: Str) -> StatedSite {
@@ -88,9 +124,9 @@ fn after_at_least(value: Str) -> Str? {
   value.cut_text("least").1
 }
 
-fn Reader.set_cycle(edit self, text: Str) {
-  if @cycle is not none { fail BadLine { message: "the cycle is given twice" } }
-  @cycle = parse_number("cycle", without_unit("cycle", text, "s"))
+fn Reader.set_cycles(edit self, text: Str) {
+  if @cycles is not none { fail BadLine { message: "the cycle is given twice" } }
+  @cycles = parse_cycles(text)
 }
 
 fn Reader.add_link(edit self, link: Stretch) {
@@ -102,7 +138,7 @@ fn Reader.add_link(edit self, link: Stretch) {
 }
 
 fn Reader.add_site(edit self, site: StatedSite) {
-  cycle = @cycle else fail BadLine { message: "the cycle has to come first, as in cycle: 80 s" }
+  cycles = @cycles else fail BadLine { message: "the cycle has to come first, as in cycle: 80 s" }
   if site.name.is_empty() { fail BadLine { message: "expected a name before the colon" } }
   if site.name.chars.any(c => c.is_unsafe_to_print()) {
     fail BadLine { message: "a name can't hold a tab or another control character" }
@@ -117,7 +153,7 @@ fn Reader.add_site(edit self, site: StatedSite) {
       link = @link.take() else fail BadLine { message: "expected a road before {site.name}" }
       so_far.extend(link, site)
     } else {
-      @scheme = Scheme(cycle, site)
+      @scheme = Scheme(cycles, site)
     }
   } catch Unworkable(obstacle) {
     fail BadLine { message: explain(obstacle, site.name) }
@@ -178,6 +214,8 @@ fn Fields.stretch(self) -> Stretch {
 fn without_unit(key: Str, text: Str, unit: Str) -> Text {
   text.strip_suffix(unit) else fail BadLine { message: "{key} has to end with its unit, {unit}" }
 }
+
+fn parse_time(key: Str, text: Str) -> Tenths { parse_number(key, without_unit(key, text, "s")) }
 
 fn parse_times(key: Str, text: Str) -> Both<Tenths> {
   parse_pair(key, without_unit(key, text, "s"))

@@ -26,7 +26,7 @@ test "reads every kind of line" {
     all_red: Both { outbound: 140, inbound: 140 },
   }
 
-  expect found.cycle == 800 and found.links == [link]
+  expect found.cycles == :single(800) and found.links == [link]
   expect found.sites == [
     StatedSite { name: "Mill Lane", timing: :green, times: Both { outbound: 405, inbound: 405 } },
     StatedSite {
@@ -92,7 +92,7 @@ test "every number ends up where the planner put it" (rest: List<Next>) {
   }
 
   found = parse(text)
-  expect found.cycle == 10_000_000 and found.sites == sites
+  expect found.cycles == :single(10_000_000) and found.sites == sites
   expect found.links == rest.map(next => next.link)
 }
 
@@ -220,6 +220,43 @@ test "only a lane's green can be at least so long" {
     == "6: all-red has to be a number from 0.1 to 1000000, with at most one decimal place"
   expect complaint_after_edit("24/20", "at least 30/22.5")
     == "6: the greens and all-reds at Bridge need a cycle of at least 80.5 s"
+}
+
+fn cycles_in(text: Str) -> Cycles { parse(sample.replace("80 s", text)).cycles }
+
+test "reads a range of cycles, whose step is 5 s unless it's given" {
+  expect cycles_in(each("60 to 120 s", "60  to 120s")) == :range(Steps(600, 1200, 50))
+  expect cycles_in(each("60.5 to 120 s, step 0.2 s", "60.5 to 120 s ,step 0.2s"))
+    == :range(Steps(605, 1200, 2))
+  expect cycles_in("80 to 80 s") == :range(Steps(800, 800, 50))
+}
+
+test "says what's wrong with a range" {
+  expect complaint_after_edit("80 s", "120 to 60 s")
+    == "2: a range has to give its shorter cycle first"
+  expect complaint_after_edit("80 s", "60 to 160 s, step 0.1 s")
+    == "2: a range can't have more than 1,000 cycles"
+  expect complaint_after_edit("80 s", "80 s, step 5 s")
+    == "2: a step needs a range, as in cycle: 60 to 120 s, step 2 s"
+  expect complaint_after_edit("80 s", each("0 to 80 s", "to 80 s", "6 to 7 to 80 s", "1,000 s"))
+    == "2: cycle has to be a number from 0.1 to 1000000, with at most one decimal place"
+  expect complaint_after_edit("80 s", each("60 to 80 s, step 0 s", "60 to 80 s, step 2/3 s"))
+    == "2: step has to be a number from 0.1 to 1000000, with at most one decimal place"
+  expect complaint_after_edit("80 s", "60 to 80 s, step 2") == "2: step has to end with its unit, s"
+  expect complaint_after_edit("80 s", "60 to 80 s, by 2 s")
+    == "2: after a colon, and between commas, expected: step"
+  expect complaint_after_edit("80 s", "60 s to 80 s")
+    == "2: a range has its unit only at the end, as in cycle: 60 to 120 s"
+}
+
+test "a site is refused just as it is for the longest cycle that's tried" {
+  expect complaint_after_edit("80 s", "2 to 72 s") == "accepted"
+  expect complaint_after_edit("80 s", each("70 s", "40 to 74.9 s"))
+    == "6: the greens and all-reds at Bridge need a cycle of at least 72 s"
+  expect complaint_after_edit("80 s", each("40 s", "20 to 44 s"))
+    == "4: the green at Mill Lane has to be shorter than the cycle"
+  expect complaint(sample.replace("80 s", "60 to 120 s").replace("14 s", "14/10.7 s"))
+    == complaint_after_edit("14 s", "14/10.7 s")
 }
 
 // No test could build a road this long. The claims on Scheme.extend say when one is refused.

@@ -1,4 +1,5 @@
 // The roadworks as the planner states them, before the greens are fitted to a cycle.
+import ./cycles { Cycles }
 import ./road { Both, Direction, Lane, Stretch, Tenths, clears, max_sites }
 
 // What a site's pair of times stands for.
@@ -53,31 +54,32 @@ fn StatedSite.obstacle(self, cycle: Tenths) -> Unworkable? {
   if shortest > cycle { :cycle_too_short(shortest) } else { none }
 }
 
-// `links[i]` is the two-way stretch between `sites[i]` and `sites[i + 1]`.
+// `links[i]` is the two-way stretch between `sites[i]` and `sites[i + 1]`. Only the longest
+// cycle has to be long enough for every site.
 pub type Scheme {
-  pub readonly cycle: Tenths,
+  pub readonly cycles: Cycles,
   pub readonly sites: List<StatedSite>,
   pub readonly links: List<Stretch>,
 }
   claim @sites.size == @links.size + 1 and @sites.size <= max_sites
-  claim every site in @sites { is_acceptable(site, @cycle) }
+  claim every site in @sites { is_acceptable(site, @cycles.longest()) }
 
-pub fn Scheme.new(cycle: Tenths, take first: StatedSite) -> Scheme {
-  claim succeeds == is_acceptable(old first, cycle)
-  claim if succeeds { result.cycle == cycle and result.sites == [old first] }
+pub fn Scheme.new(cycles: Cycles, take first: StatedSite) -> Scheme {
+  claim succeeds == is_acceptable(old first, cycles.longest())
+  claim if succeeds { result.cycles == cycles and result.sites == [old first] }
 
-  if first.obstacle(cycle) is some(obstacle) { fail obstacle }
-  Scheme { cycle, sites: [first], links: [] }
+  if first.obstacle(cycles.longest()) is some(obstacle) { fail obstacle }
+  Scheme { cycles, sites: [first], links: [] }
 }
 
 pub fn Scheme.extend(edit self, link: Stretch, take site: StatedSite) {
-  claim succeeds == (is_acceptable(old site, @cycle) and old @sites.size < max_sites)
-  claim @cycle == old @cycle
+  claim succeeds == (is_acceptable(old site, @cycles.longest()) and old @sites.size < max_sites)
+  claim @cycles == old @cycles
   claim if succeeds {
     @sites == old @sites + [old site] and @links == old @links + [link]
   }
 
-  if site.obstacle(@cycle) is some(obstacle) { fail obstacle }
+  if site.obstacle(@cycles.longest()) is some(obstacle) { fail obstacle }
   if @sites.size == max_sites { fail Unworkable.too_many_sites }
   @links.push(link)
   @sites.push(site)
