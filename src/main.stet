@@ -6,6 +6,7 @@ must be proved
 import cli
 import io
 import system
+import ./cycle_list
 import ./report
 import ./road_file { Mistake }
 import ./scheme { Scheme }
@@ -41,35 +42,39 @@ fn print(text: Str, exit_code: u8) -> u8 {
   exit_code
 }
 
-fn print_plan(scheme: Scheme) -> u8 {
+fn print_answer(scheme: Scheme) -> u8 {
   claim result == 0 or result == 1 or result == 3
   claim (result == 3) == (io.with_stdout failed)
+
+  spec found = search.best_cycle(scheme)
   claim if result == 0 {
-    search.best_cycle(scheme).chosen is some(best)
-      and io.printed() == report.describe(best.road, best.plan)
+    found.chosen is some(best)
+      and io.printed() == cycle_list.describe(scheme, found) + report.describe(best.road, best.plan)
   }
 
   claim if result == 1 {
-    search.best_cycle(scheme).chosen is none and io.printed() == report.no_band
+    found.chosen is none and io.printed() == cycle_list.describe(scheme, found) + report.no_band
   }
 
-  best = search.best_cycle(scheme).chosen else return print(report.no_band, 1)
-  print(report.describe(best.road, best.plan), 0)
+  findings = search.best_cycle(scheme)
+  list = cycle_list.describe(scheme, findings)
+  best = findings.chosen else return print(list + report.no_band, 1)
+  print(list + report.describe(best.road, best.plan), 0)
 }
 
 fn main() -> u8 {
   // Apart from the help, all that's printed is the one answer for the road that was read.
-  claim never uses Stdout except [print_plan, cli.read, cli.report]
-  claim print_plan.calls.size <= 1
-  claim before print_plan(scheme) {
+  claim never uses Stdout except [print_answer, cli.read, cli.report]
+  claim print_answer.calls.size <= 1
+  claim before print_answer(scheme) {
     any road_file.parse(_) returned parsed { parsed == scheme }
   }
 
-  claim after road_file.parse(_) returned _ { print_plan called }
-  claim every print_plan(_) returned exit_code { result == exit_code }
+  claim after road_file.parse(_) returned _ { print_answer called }
+  claim every print_answer(_) returned exit_code { result == exit_code }
 
   // Bad input is never taken for a plan, or for a road that has no band.
-  claim print_plan called or result == 2 or cli.read<Options> failed
+  claim print_answer called or result == 2 or cli.read<Options> failed
 
   options = cli.read<Options>("greenwave") catch e { return cli.report(e) }
   scheme = road_file.parse(read_input(options.file)) catch e {
@@ -80,5 +85,5 @@ fn main() -> u8 {
     }
   }
 
-  print_plan(scheme)
+  print_answer(scheme)
 }
