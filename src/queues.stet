@@ -29,7 +29,11 @@ pub fn overflow(road: Road, at: Size, direction: Direction) -> Overflow? {
 }
 
 // Returns the longest green whose cars all fit on a road of this length.
-pub fn longest_green(room: Tenths) -> Span { room / car_length * time_per_car }
+pub fn longest_green(room: Tenths) -> Span {
+  claim queue_length(cars_let_in(result)) <= room < queue_length(cars_let_in(result + 1))
+
+  room / car_length * time_per_car
+}
 
 // A green lets in a car every 2 s, rounded up to whole cars.
 pub spec fn cars_let_in(green: Int) -> Int { (green + 19) / 20 }

@@ -23,6 +23,10 @@ pub spec fn fits(site: StatedSite, cycle: Int) -> Bool {
   site.times.outbound + site.times.inbound + lane.all_red.outbound + lane.all_red.inbound <= cycle
 }
 
+pub spec fn all_fit(scheme: Scheme, cycle: Int) -> Bool {
+  every site in scheme.sites { fits(site, cycle) }
+}
+
 pub spec fn is_acceptable(site: StatedSite, cycle: Int) -> Bool {
   lane = site.lane else return fits(site, cycle)
   clears(lane.stretch, :outbound, lane.all_red.outbound)
