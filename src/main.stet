@@ -49,11 +49,12 @@ fn print_answer(scheme: Scheme) -> u8 {
   spec found = search.best_cycle(scheme)
   claim if result == 0 {
     found.chosen is some(best)
-      and io.printed() == cycle_list.describe(scheme, found) + report.describe(best.road, best.plan)
+      and io.printed()
+        == cycle_list.list_text(scheme, found) + report.describe(best.road, best.plan)
   }
 
   claim if result == 1 {
-    found.chosen is none and io.printed() == cycle_list.describe(scheme, found) + report.no_band
+    found.chosen is none and io.printed() == cycle_list.list_text(scheme, found) + report.no_band
   }
 
   findings = search.best_cycle(scheme)
