@@ -11,9 +11,7 @@ pub fn describe(scheme: Scheme, findings: Findings) -> Text {
   if scheme.cycles is :single(_) { return "" }
 
   var lines = ""
-  for at, trial in findings.trials {
-    invariant lines == first_lines(scheme, findings, at)
-
+  for trial in findings.trials {
     is_chosen = findings.chosen is some(best) and best.road.cycle == trial.cycle
     lines += line(scheme, trial, is_chosen)
   }

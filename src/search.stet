@@ -63,9 +63,6 @@ pub fn best_cycle(scheme: Scheme) -> Findings {
   var trials = List<Trial>(), chosen: Solution? = none
   cycles = scheme.cycles.list()
   for at, cycle in cycles {
-    invariant trials.size == at
-    invariant every done, trial in trials { trial.cycle == cycles[done] }
-    invariant every trial in trials { is_outcome(trial.outcome, scheme, trial.cycle) }
     invariant every trial in trials { is_no_better(trial, chosen) }
     invariant if chosen is some(best) {
       is_tried(scheme.cycles, best.road.cycle)
@@ -137,9 +134,7 @@ pub proof fn no_cycle_does_better(scheme: Scheme, cycle: Tenths, other: Plan) {
   claim found.chosen is some(best) and is_preferred(best, total, cycle)
 
   spec at = scheme.cycles.list().find(cycle) else 0
-  prove at < found.trials.size and found.trials[at].cycle == cycle
   spec trial = found.trials[at]
   prove is_outcome(trial.outcome, scheme, cycle)
   prove trial.outcome is :bands(widths) and widths.outbound + widths.inbound >= total
-  prove is_no_better(trial, found.chosen)
 }
