@@ -3,7 +3,7 @@
 Chooses the offsets for temporary traffic signals that share a cycle, so that the widest band of cars
 can drive the road in both directions without stopping. It prints the offsets, a chart of time
 against distance, and the signals that pinch each band. It warns if a queue could back into a single
-lane.
+lane. It can also choose the cycle from a range, and fit the greens to it.
 
     stet build -o tmp/greenwave
     tmp/greenwave examples/valley.road
@@ -32,9 +32,12 @@ Give the cycle, and then the sites from one end to the other, with a `road` betw
 - A `single-lane` has a signal at each end, and they take turns. Its `all-red` is the least time from
   the end of a direction's green to the start of the opposing green. **Include any amber in it.** An
   all-red that's too short to drive through the lane is refused.
-- A `speed`, `green` or `all-red` can be a pair, such as `24/22`. The first is *outbound*, in the
-  order of the file, and the second is *inbound*.
+- A `speed`, `green`, `red` or `all-red` can be a pair, such as `24/22`. The first is *outbound*, in
+  the order of the file, and the second is *inbound*.
 - Numbers run from 0.1 to 1000000, with at most one decimal place. Speeds are in `km/h` or `mph`.
+
+An ordinary `green` is exactly as long as stated. To have the greens or the cycle worked out for you,
+see [Fitted greens](#fitted-greens) and [A range of cycles](#a-range-of-cycles).
 
 ## Reading the plan
 
@@ -136,14 +139,108 @@ If you get a warning, you can:
 - Move the sites apart.
 - Run two close lanes as one, with a single `single-lane` that covers both and the road between.
 
+## Fitted greens
+
+```
+signal Mill Lane: red 44 s
+single-lane Bridge: length 110 m, speed 30 km/h, green at least 20/16 s, all-red 15 s
+```
+
+Both forms take a number or a pair, and work with a single cycle or a range.
+
+A `signal` may give `red` in place of `green`, but not both. Its green is the cycle less that red.
+
+A `single-lane` may give `green at least`. The time that its stated greens and all-reds leave over in
+the cycle is rounded down to whole seconds, and shared in proportion to the two stated greens.
+Outbound's part is rounded up to a whole second, and inbound gets the rest. On a cycle of 120 s,
+Bridge has 54 s left over, and gets greens of 50/40 s.
+
+But a green grows only by as many whole seconds as the road beyond can hold, by the rule for queue
+warnings. One that's already warned of doesn't grow, and one whose cars meet no further signal has no
+such limit. Seconds that one green can't take go to the other, within its own limit. Whatever remains
+lengthens the all-reds. **A fitted green can fill the road beyond,** which leaves no margin for long
+vehicles. Where you need one, give an ordinary `green`.
+
+`at least` is refused at a `signal`, and `red` at a `single-lane`.
+
+## A range of cycles
+
+This is examples/valley-range.road:
+
+```
+# The valley road again, with the cycle and the greens left to the command.
+cycle: 60 to 120 s
+
+signal Mill Lane: red 44 s
+road: length 520 m, speed 50 km/h
+single-lane Bridge: length 110 m, speed 30 km/h, green at least 20/16 s, all-red 15 s
+road: length 460 m, speed 50/45 km/h
+signal Quarry Gate: red 36 s
+road: length 510 m, speed 30 mph
+single-lane Culvert: length 60 m, speed 30 km/h, green at least 12 s, all-red 10 s
+```
+
+It tries 60, 65, 70 and so on, never passing 120. `cycle: 60 to 120 s, step 2 s` sets another step.
+The two ends may be equal. A range that runs backward or has more than 1,000 cycles is refused, and
+so is a step with no range.
+
+Each cycle is solved with its own fitted greens, and listed, with the outbound band's width first:
+
+```
+Cycle 60 s: too short for Bridge.
+Cycle 65 s: too short for Bridge.
+Cycle 70 s: bands 5.3 and 5.3 s, share 7.5%.
+Cycle 75 s: bands 8.0 and 8.0 s, share 10.6%.
+Cycle 80 s: bands 12.9 and 12.8 s, share 16.0%.
+Cycle 85 s: bands 14.5 and 14.4 s, share 17.0%.
+Cycle 90 s: bands 16.0 and 15.9 s, share 17.7%.
+Cycle 95 s: bands 16.9 and 16.8 s, share 17.7%.
+Cycle 100 s: bands 18.6 and 18.5 s, share 18.5%.
+Cycle 105 s: bands 18.1 and 18.1 s, share 17.2%.
+Cycle 110 s: bands 15.6 and 15.6 s, share 14.1%.
+Cycle 115 s: bands 18.3 and 18.2 s, share 15.8%.
+Cycle 120 s: bands 24.3 and 24.2 s, share 20.2%. Chosen.
+```
+
+A cycle's *share* is the total of the two widths, divided by twice the cycle. The largest share is
+chosen, and on a tie the shorter cycle. Shares are compared exactly, and printed rounded down to a
+tenth of a percent, so two that look the same may differ. A cycle with no band is listed as in
+`Cycle 70 s: no two-way band.`
+
+A cycle is *too short* for a lane whose stated greens and all-reds don't fit in it, and for a signal
+whose stated green or red isn't shorter than it. It's skipped, and the list names the first such site
+in the file. If even the longest cycle tried is too short, the file is refused at that site's line. A
+refused file gets no list.
+
+After one empty line comes the chosen cycle's whole plan, with any warnings. It's just what you'd get
+by typing in that cycle and its fitted greens. If no cycle has a band, the "No two-way band" message
+comes there instead, and the exit code is 1. A single cycle, such as `cycle: 80 s`, gets no list.
+
 ## What's proved, and what's tested
 
 Proved of the road, once its numbers have been read:
 
 - A stretch's driving time is exactly the time in which a car at its stated speed covers its length,
   in km/h or mph. The times to each signal add up without rounding.
-- A site can be added just when its greens and all-reds fit in the cycle, each all-red is long
-  enough to drive through the lane, each signal turns red, and the road has room for another site.
+- A range is accepted just when it doesn't run backward and has at most 1,000 cycles. The cycles
+  tried are just those that its ends and its step give, shortest first.
+- A site can be added just when the longest cycle tried isn't too short for it, each all-red is long
+  enough to drive through the lane, and the road has room for another site.
+
+Proved of the fitted greens, on every cycle that isn't too short:
+
+- An ordinary green is as stated, a signal that gives its red is green for the rest of the cycle, and
+  a `green at least` grows by just the seconds that the rule above gives it.
+- No stated green or all-red is shortened. A green that gets a queue warning is exactly as it was
+  stated, so fitting never causes one.
+- Stating the fitted greens as ordinary ones gives the same road on that cycle, and so the same plan.
+
+Proved of the choice of cycle:
+
+- No safe plan in whole tenths of a second, on any cycle tried and with that cycle's fitted greens,
+  has a larger share than the chosen plan. None on a shorter cycle has as large a share. If any of
+  them has a two-way band, a cycle is chosen. Other greens, or cycles between the steps, may do
+  better.
 
 Proved of the plan, for every road that's accepted:
 
@@ -158,8 +255,12 @@ Proved of what's printed:
 
 - Once the command line has been accepted, the command returns 2 unless it has read a road. For a
   road, it returns 3 just when writing the answer fails.
-- Otherwise it returns 0, and has printed the report of that plan and nothing else. Or it returns 1,
-  and has printed that there's no two-way band, and there's none in whole tenths of a second.
+- Otherwise it returns 0, and has printed any list of cycles, the report of the chosen plan and
+  nothing else. Or it returns 1, and has printed any list and that there's no two-way band, and no
+  cycle tried has one in whole tenths of a second.
+- A range's list has a line for each cycle, in order. Each names the first site that doesn't fit, or
+  rightly says that there's no band, or gives that cycle's widths and share, digit for digit. Only
+  the chosen cycle is marked. A single cycle gets no list.
 - The table has a row for each signal and direction. Every cell has the right text, digit for digit,
   under the right heading: the name, the direction, the distance, the offset, the green, when it
   ends, and the all-red that follows. **The proof stops at the cells.** A library pads them into
@@ -175,12 +276,16 @@ Proved of what's printed:
 It's also proved that no input makes the command crash or loop forever, in its own code or in the
 libraries that it calls. That doesn't cover running out of memory or waiting for input that never
 ends, and it doesn't say how long a road takes to solve. That grows with the square of the number of
-sites: 1,000 take well under a second, and 10,000 a few seconds.
+sites: 1,000 take well under a second, and 10,000 a few seconds. A range takes that long for each
+of its cycles, so 1,000 cycles on 1,000 sites take about ten seconds.
 
 Only tested:
 
 - Reading the file: that each number ends up in the right place, that a good file is accepted, and
   the messages for a bad one. Generated roads are written out and read back.
+- That a file with the chosen cycle and greens typed in prints the same plan, since that depends on
+  reading it. A script fits the greens of drawn roads a second at a time, types in every cycle, and
+  compares the whole answer.
 - What the chart draws. A script works out every row and axis label afresh, in exact fractions, on
   roads of up to 2,000 sites, and allows for no error.
 - The layout of the table. The same script reads every column back from the built program's output.

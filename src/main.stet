@@ -22,6 +22,21 @@ import ./search
 //   single-lane Bridge: length 90 m, speed 30 km/h, green 24/20 s, all-red 14 s
 //
 // A pair such as 24/20 is outbound, in the order of the file, and then inbound.
+//
+// To have the cycle chosen and the greens fitted to it, write:
+//
+//   cycle: 60 to 120 s, step 2 s
+//   signal Mill Lane: red 44 s
+//   road: length 420 m, speed 30 mph
+//   single-lane Bridge: length 90 m, speed 30 km/h, green at least 20/16 s, all-red 14 s
+//
+// A signal that gives its red is green for the rest of the cycle. A lane's "green at least" grows
+// into the time that the cycle leaves over, as far as the road beyond can hold its queue. Both
+// work with a single cycle too.
+//
+// A range tries up to 1,000 cycles, 5 s apart unless it gives a step. They're listed, and the plan
+// is for the one whose bands take the largest share of the cycle, or the shorter one on a tie.
+//
 // Exits with 1 if there's no two-way band, 2 for bad input, and 3 if the answer can't be written.
 // A closed pipe ends it with 141.
 data Options { file: cli.FileOrDash? }

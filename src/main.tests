@@ -601,7 +601,11 @@ test "a wrong command line is bad input" with scenarios {
 
 test "the help shows the format" with scenarios {
   with_tool(() => {
-    expect run_command("--help").stdout.contains("single-lane Bridge: length")
+    help = run_command("--help").stdout
+    expect help.contains("single-lane Bridge: length")
+    expect ["cycle: 60 to 120 s, step 2 s", "red 44 s", "green at least 20/16 s"].all(
+      form => help.contains(form)
+    )
   })
 }
 
