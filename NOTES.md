@@ -1,7 +1,8 @@
 # Notes
 
 ## Open questions
-- Should a range that holds only one cycle, such as `80 to 80 s` or `80 to 84 s`, get a list? It gets a list of one line for now, so that every range's answer has the same shape. Only `cycle: 80 s` counts as "a single cycle", which gets none.
+- Is standard error the right place for queue warnings with `--csv`? The ticket keeps them off standard output, but rule 7 says that every printed plan warns me, and the crew sets the controllers from these rows. So they go to standard error for now, and the exit code is still 0.
+- Should a name that starts with `=`, `+`, `-` or `@` be guarded with `--csv`? A spreadsheet may run it as a formula. It's written as typed for now, since the ticket says that nothing else is quoted or changed.
 
 ## Rules that must always hold
 1. Opposing traffic is never given the same single lane at once.
@@ -10,11 +11,13 @@
 4. With the plan's cycle and greens, no other safe offsets give a wider two-way band, with the offsets and the bands' edges in whole tenths of a second.
 5. I'm told that there's no two-way band when no cycle tried has one in whole tenths, and only then.
 6. The offsets, the chart and the pinching signals that I'm shown all describe the same plan.
-7. Every printed plan warns me of each lane and direction whose green lets in more cars than the road beyond can hold, and of no other.
+7. Every printed plan warns me of each lane and direction whose green lets in more cars than the road beyond can hold, and of no other. With `--csv`, the warnings go to standard error.
 8. Once the greens are fitted, a warning never changes an offset, a band, the chart or the exit code.
 9. Fitting never causes a queue warning, and never lengthens a green that's already warned of.
 10. No cycle tried has a larger share than the chosen one, compared exactly, and no shorter one has as large a share.
 11. The plan is just what I'd get by typing in the chosen cycle and its fitted greens.
+12. With `--csv`, every figure in the rows is the one that the full plan gives for the same file.
+13. With `--csv`, the output reads back as the header and two rows for each site, each with eight fields and the name as I typed it.
 
 ## Other rules
 The owner has settled these:
@@ -25,6 +28,7 @@ The owner has settled these:
 - An all-red that's too short to drive through its lane is refused.
 - A plain signal's two greens start together.
 - Names may hold commas, and all else that the rule on names below allows.
+- A range that holds only one cycle, such as `80 to 84 s`, gets a list of one line.
 
 And the rest:
 - The clock starts when the first outbound signal turns green.
@@ -41,3 +45,4 @@ And the rest:
 - Lines end with LF or CR LF. A line with any other line break in the middle, such as a bare CR, is refused, even in a comment.
 - The chart shows two cycles, and each column is one instant. On the open road, a band narrower than a column is drawn one column wide. Distance is only roughly to scale, since every stretch gets a row.
 - The time axis has a label every quarter of a cycle, rounded down to a tenth, or every half if the cycle is over 100,000 s.
+- With `--csv`, the warnings follow the rows, and aren't given if the rows can't be written. If standard error can't be written, the exit code stays as it is.
