@@ -72,7 +72,7 @@ spec fn is_row_for(row: [Text], road: Road, plan: Plan, at: Int, direction: Dire
     }
 }
 
-fn table_cells(road: Road, plan: Plan) -> List<List<Text>> {
+pub fn table_cells(road: Road, plan: Plan) -> List<List<Text>> {
   proved require is_on_the_clock(road, plan), is_safe(road, plan)
   claim result.size == 1 + 2 * road.sites.size
   claim result[0]
