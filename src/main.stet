@@ -11,6 +11,7 @@ import ./report
 import ./road_file { Mistake }
 import ./scheme { Scheme }
 import ./search
+import ./spreadsheet
 
 // Finds the signal offsets that give the widest green band in both directions along a road.
 //
@@ -37,9 +38,15 @@ import ./search
 // A range tries up to 1,000 cycles, 5 s apart unless it gives a step. They're listed, and the plan
 // is for the one whose bands take the largest share of the cycle, or the shorter one on a tie.
 //
+// With --csv, standard output holds the plan's table as comma-separated values, and nothing else.
+// Any queue warnings go to standard error, as does the message that there's no two-way band.
+//
 // Exits with 1 if there's no two-way band, 2 for bad input, and 3 if the answer can't be written.
 // A closed pipe ends it with 141.
-data Options { file: cli.FileOrDash? }
+data Options {
+  file: cli.FileOrDash?,
+  csv: Bool,  // print just the table, for a spreadsheet
+}
 
 Options is cli.Cli { file as "FILE" }
 
@@ -78,19 +85,41 @@ fn print_answer(scheme: Scheme) -> u8 {
   print(list + report.describe(best.road, best.plan), 0)
 }
 
+// Standard output holds only the rows, so whatever else the planner has to know goes to standard
+// error. If that can't be written, there's nowhere left to say so.
+fn print_csv(scheme: Scheme) -> u8 {
+  best = search.best_cycle(scheme).chosen else {
+    _ = Stderr.write(report.no_band)
+    return 1
+  }
+
+  exit_code = print(spreadsheet.describe(best.road, best.plan), 0)
+  if exit_code == 0 { _ = Stderr.write(report.warnings(best.road)) }
+  exit_code
+}
+
 fn main() -> u8 {
   // Apart from the help, all that's printed is the one answer for the road that was read.
-  claim never uses Stdout except [print_answer, cli.read, cli.report]
-  claim print_answer.calls.size <= 1
+  claim never uses Stdout except [print_answer, print_csv, cli.read, cli.report]
+  claim print_answer.calls.size + print_csv.calls.size <= 1
   claim before print_answer(scheme) {
     any road_file.parse(_) returned parsed { parsed == scheme }
   }
 
-  claim after road_file.parse(_) returned _ { print_answer called }
+  claim before print_csv(scheme) {
+    any road_file.parse(_) returned parsed { parsed == scheme }
+  }
+
+  claim every cli.read<Options>(_) returned given {
+    if given.csv { print_answer never called } else { print_csv never called }
+  }
+
+  claim after road_file.parse(_) returned _ { print_answer called or print_csv called }
   claim every print_answer(_) returned exit_code { result == exit_code }
+  claim every print_csv(_) returned exit_code { result == exit_code }
 
   // Bad input is never taken for a plan, or for a road that has no band.
-  claim print_answer called or result == 2 or cli.read<Options> failed
+  claim print_answer called or print_csv called or result == 2 or cli.read<Options> failed
 
   options = cli.read<Options>("greenwave") catch e { return cli.report(e) }
   scheme = road_file.parse(read_input(options.file)) catch e {
@@ -101,5 +130,5 @@ fn main() -> u8 {
     }
   }
 
-  print_answer(scheme)
+  if options.csv { print_csv(scheme) } else { print_answer(scheme) }
 }

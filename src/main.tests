@@ -523,6 +523,36 @@ test "a range with no two-way band still gets its list" with scenarios {
   })
 }
 
+test "a range that holds only one cycle gets a list of one line" with scenarios {
+  stdout = """
+    Cycle 80 s: bands 50.0 and 50.0 s, share 62.5%. Chosen.
+    
+    Cycle: 80 s. Times are in seconds on the clock that the signals share.
+    
+    Signal  Traffic   At (m)  Offset  Green  Green ends  Then all-red
+    Gate    outbound       0     0.0   50.0        50.0
+    Gate    inbound        0     0.0   50.0        50.0
+    
+          m   0       20      40      60      0       20      40      60      s
+    Gate  0  |XXXXXXXXXXXXXXXXXXXX############XXXXXXXXXXXXXXXXXXXX############|
+    
+    \\ outbound band   / inbound band   X both   . green   # red   : single lane
+    
+    The outbound band is 50.0 s wide, and passes Gate from 0.0 until 50.0.
+      Pinched at the front by: Gate
+      Pinched at the back by:  Gate
+    
+    The inbound band is 50.0 s wide, and passes Gate from 0.0 until 50.0.
+      Pinched at the front by: Gate
+      Pinched at the back by:  Gate
+
+    """
+  with_tool(() => {
+    expect run_command("", input: "cycle: 80 to 84 s\nsignal Gate: red 30 s\n")
+      == CommandResult { stdout }
+  })
+}
+
 test "a range that holds one cycle gets a list, which writes it as the heading does"
     with scenarios {
   input = "cycle: 80.5 to 80.5 s\nsignal A: green 0.1/40 s"
@@ -593,6 +623,161 @@ test "a refused range gets no list" with scenarios {
   })
 }
 
+test "--csv prints just the table, and may come before the file" with scenarios {
+  road = """
+    cycle: 80 s
+    signal Mill Lane: green 36 s
+    road: length 520 m, speed 50 km/h
+    single-lane Bridge: length 110 m, speed 30 km/h, green 24/22 s, all-red 15 s
+    road: length 460 m, speed 50/45 km/h
+    signal Quarry Gate: green 44 s
+    road: length 510 m, speed 30 mph
+    single-lane Culvert: length 60 m, speed 30 km/h, green 28 s, all-red 10 s
+    """
+  stdout = """
+    Signal,Traffic,At (m),Cycle,Offset,Green,Green ends,Then all-red
+    Mill Lane,outbound,0,80,0.0,36.0,36.0,
+    Mill Lane,inbound,0,80,0.0,36.0,36.0,
+    Bridge,outbound,520,80,58.9,24.0,2.9,19.0
+    Bridge,inbound,630,80,21.9,22.0,43.9,15.0
+    Quarry Gate,outbound,1090,80,74.2,44.0,38.2,
+    Quarry Gate,inbound,1090,80,74.2,44.0,38.2,
+    Culvert,outbound,1600,80,57.5,28.0,5.5,14.0
+    Culvert,inbound,1660,80,19.5,28.0,47.5,10.0
+
+    """
+  with_tool(() => {
+    write_file("valley.road", road)
+    expect run_command("--csv valley.road") == CommandResult { stdout }
+  })
+}
+
+test "--csv gives the chosen cycle's rows and no list, and may follow the file" with scenarios {
+  road = """
+    cycle: 60 to 110 s
+    signal Mill Lane: red 44 s
+    road: length 520 m, speed 50 km/h
+    single-lane Bridge: length 110 m, speed 30 km/h, green at least 20/16 s, all-red 15 s
+    road: length 460 m, speed 50/45 km/h
+    signal Quarry Gate: red 36 s
+    road: length 510 m, speed 30 mph
+    single-lane Culvert: length 60 m, speed 30 km/h, green at least 12 s, all-red 10 s
+    """
+  stdout = """
+    Signal,Traffic,At (m),Cycle,Offset,Green,Green ends,Then all-red
+    Mill Lane,outbound,0,100,0.0,56.0,56.0,
+    Mill Lane,inbound,0,100,0.0,56.0,56.0,
+    Bridge,outbound,520,100,25.0,39.0,64.0,15.0
+    Bridge,inbound,630,100,79.0,31.0,10.0,15.0
+    Quarry Gate,outbound,1090,100,44.2,64.0,8.2,
+    Quarry Gate,inbound,1090,100,44.2,64.0,8.2,
+    Culvert,outbound,1600,100,27.5,40.0,67.5,10.0
+    Culvert,inbound,1660,100,77.5,40.0,17.5,10.0
+
+    """
+  with_tool(() => {
+    write_file("range.road", road)
+    expect run_command("range.road --csv") == CommandResult { stdout }
+  })
+}
+
+test "--csv quotes a name that holds a comma or a double quote" with scenarios {
+  input = """
+    cycle: 72.5 s
+    signal Mill Lane, north: green 40/35.5 s
+    road: length 300.4 m, speed 50 km/h
+    single-lane The "Plough": length 80.5 m, speed 30 km/h, green 20.5/20 s, all-red 12 s
+    road: length 420 m, speed 50 km/h
+    signal St Mary's Brücke: green 45 s
+    """
+  stdout = """
+    Signal,Traffic,At (m),Cycle,Offset,Green,Green ends,Then all-red
+    "Mill Lane, north",outbound,0,72.5,0.0,40.0,40.0,
+    "Mill Lane, north",inbound,0,72.5,0.0,35.5,35.5,
+    "The ""Plough""\",outbound,300.4,72.5,22.7,20.5,43.2,12.0
+    "The ""Plough""\",inbound,380.9,72.5,55.2,20.0,2.7,20.0
+    St Mary's Brücke,outbound,800.9,72.5,67.7,45.0,40.2,
+    St Mary's Brücke,inbound,800.9,72.5,67.7,45.0,40.2,
+
+    """
+  with_tool(() => {
+    expect run_command("--csv", input: input) == CommandResult { stdout }
+  })
+}
+
+test "--csv gives a lane's fitted greens" with scenarios {
+  input = """
+    cycle: 60 s
+    single-lane Ford: length 50 m, speed 30 km/h, green at least 10 s, all-red 10 s
+    """
+  stdout = """
+    Signal,Traffic,At (m),Cycle,Offset,Green,Green ends,Then all-red
+    Ford,outbound,0,60,0.0,20.0,20.0,10.0
+    Ford,inbound,50,60,30.0,20.0,50.0,10.0
+
+    """
+  with_tool(() => {
+    expect run_command("--csv", input: input) == CommandResult { stdout }
+  })
+}
+
+test "--csv sends queue warnings to standard error" with scenarios {
+  input = """
+    cycle: 80 s
+    single-lane Bridge: length 110 m, speed 30 km/h, green 24 s, all-red 15 s
+    road: length 20 m, speed 30 km/h
+    single-lane Culvert: length 60 m, speed 30 km/h, green 28 s, all-red 10 s
+    """
+  stdout = """
+    Signal,Traffic,At (m),Cycle,Offset,Green,Green ends,Then all-red
+    Bridge,outbound,0,80,0.0,24.0,24.0,17.0
+    Bridge,inbound,110,80,41.0,24.0,65.0,15.0
+    Culvert,outbound,130,80,2.5,28.0,30.5,10.0
+    Culvert,inbound,190,80,40.5,28.0,68.5,14.0
+
+    """
+  stderr = """
+    Warning: the outbound queue at Culvert could back into Bridge: it needs 72 m, and has 20 m.
+    Warning: the inbound queue at Bridge could back into Culvert: it needs 84 m, and has 20 m.
+
+    """
+  with_tool(() => {
+    expect run_command("--csv", input: input) == CommandResult { stdout, stderr }
+  })
+}
+
+test "--csv says on standard error that there's no two-way band" with scenarios {
+  single = """
+    cycle: 60 s
+    signal A: green 15 s
+    road: length 150 m, speed 36 km/h
+    signal B: green 15 s
+    """
+  range = """
+    cycle: 50 to 70 s, step 10 s
+    signal A: green 10 s
+    road: length 150 m, speed 36 km/h
+    signal B: green 10 s
+    """
+  no_band = CommandResult { exit_code: 1, stderr: report.no_band }
+  with_tool(() => {
+    expect run_command("--csv", input: single) == no_band
+    expect run_command("--csv", input: range) == no_band
+  })
+}
+
+test "--csv refuses bad input in the same way" with scenarios {
+  input = """
+    cycle: 60 s
+    single-lane Bridge: length 110 m, speed 30 km/h, green 24/22 s, all-red 15 s
+    """
+  with_tool(() => {
+    expect run_command("--csv", input: input)
+      == refusal("line 2: the greens and all-reds at Bridge need a cycle of at least 76 s")
+    expect run_command("--csv x") == refusal("\"x\": no such file or folder")
+  })
+}
+
 test "a wrong command line is bad input" with scenarios {
   with_tool(() => {
     expect run_command("in --fast") == refusal("unknown option --fast (see --help)")
@@ -603,7 +788,7 @@ test "the help shows the format" with scenarios {
   with_tool(() => {
     help = run_command("--help").stdout
     expect help.contains("single-lane Bridge: length")
-    expect ["cycle: 60 to 120 s, step 2 s", "red 44 s", "green at least 20/16 s"].all(
+    expect ["cycle: 60 to 120 s, step 2 s", "red 44 s", "green at least 20/16 s", "--csv"].all(
       form => help.contains(form)
     )
   })
@@ -611,7 +796,7 @@ test "the help shows the format" with scenarios {
 
 test "a reader that goes away ends the tool with 141" with scenarios {
   with_tool(() => {
-    process = start_command("in")
+    process = start_command(each("in", "in --csv"))
     process.close_output()
     expect process.wait_for_exit(1m) == 141
   })

@@ -47,7 +47,9 @@ pub fn describe(road: Road, plan: Plan) -> Text {
     band_summary(road, plan, :inbound),
   ]
 
-  sections.join("\n") + warnings(road)
+  plan_text = sections.join("\n")
+  lines = warnings(road)
+  if lines.is_empty() { plan_text } else { "{plan_text}\n{lines}" }
 }
 
 // Says whether a row of the table is right for the signal at site `at` that faces `direction`.
@@ -194,7 +196,7 @@ spec fn warnings_text(road: Road) -> [u8] {
 }
 
 // The warnings about the first `count` sites.
-spec fn warning_lines(road: Road, count: Int) -> [u8] {
+pub spec fn warning_lines(road: Road, count: Int) -> [u8] {
   if count <= 0 { return [] }
   warning_lines(road, count - 1)
     + warning_text(road, count - 1, :outbound)
@@ -216,8 +218,8 @@ spec fn warning_text(road: Road, at: Int, direction: Direction) -> [u8] {
     + " m.\n"
 }
 
-fn warnings(road: Road) -> Text {
-  claim result == warnings_text(road)
+pub fn warnings(road: Road) -> Text {
+  claim result == warning_lines(road, road.sites.size)
 
   var lines = ""
   for at in 0..road.sites.size {
@@ -227,7 +229,7 @@ fn warnings(road: Road) -> Text {
     lines += warning(road, at, :inbound)
   }
 
-  if lines.is_empty() { "" } else { "\n{lines}" }
+  lines
 }
 
 // Returns no text if there's nothing to warn of.

@@ -35,6 +35,25 @@ expect_text err 'the output is incomplete'
 
 sed 's/300 m/150 m/' in | expect_exit 3 sh -c '"$PROGRAM" > /dev/full'
 
+expect_exit 3 sh -c '"$PROGRAM" --csv in > /dev/full'
+expect_text err 'the output is incomplete'
+
+# With --csv and no band, nothing is written to standard output, so nothing is lost.
+sed 's/300 m/150 m/' in | expect_exit 1 sh -c '"$PROGRAM" --csv > /dev/full'
+expect_text err 'No two-way band'
+
+# A warning never changes the exit code, even if it can't be written.
+cat > close <<ROAD
+cycle: 80 s
+single-lane Bridge: length 110 m, speed 30 km/h, green 24 s, all-red 15 s
+road: length 20 m, speed 30 km/h
+signal Gate: green 60 s
+ROAD
+expect_exit 0 "$PROGRAM" --csv close
+expect_text err 'could back into Bridge'
+expect_exit 0 sh -c '"$PROGRAM" --csv close 2> /dev/full'
+expect_text out 'Gate,inbound,130,80,'
+
 expect_exit 2 "$PROGRAM" missing
 expect_text err 'no such file or folder'
 
