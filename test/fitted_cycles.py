@@ -12,6 +12,8 @@ from collections import Counter, namedtuple
 from fractions import Fraction
 from math import ceil, floor
 
+from csv_answer import check_csv
+
 TENTH = Fraction(1, 10)
 rng = random.Random(1)
 
@@ -27,7 +29,7 @@ def written(*numbers):
     return "/".join(f"{float(number):.1f}" for number in numbers)
 
 
-def run(cycles, sites, gaps):
+def road_file(cycles, sites, gaps):
     lines = [f"cycle: {cycles}"]
     for at, site in enumerate(sites):
         if at > 0:
@@ -38,7 +40,11 @@ def run(cycles, sites, gaps):
             lines.append(f"single-lane S{at}: {lane}, {times}")
         else:
             lines.append(f"signal S{at}: {times}")
-    text = "\n".join(lines)
+    return "\n".join(lines)
+
+
+def run(cycles, sites, gaps):
+    text = road_file(cycles, sites, gaps)
     done = subprocess.run([os.environ["PROGRAM"]], input=text, capture_output=True, text=True)
     return done.returncode, done.stdout, done.stderr
 
@@ -118,6 +124,7 @@ def check_range(first, last, step, sites, gaps):
     stated = f"{written(first)} to {written(last)} s, step {written(step)} s"
     expected = by_hand(cycles, sites, gaps)
     assert run(stated, sites, gaps) == expected, (stated, sites, gaps)
+    check_csv(road_file(stated, sites, gaps), *expected)
     return expected[0]
 
 

@@ -11,6 +11,8 @@ from collections import deque, namedtuple
 from fractions import Fraction
 from math import ceil, floor
 
+from csv_answer import check_csv
+
 DIRECTIONS = ["outbound", "inbound"]
 METERS_PER_SECOND = {"km/h": Fraction(1000, 3600), "mph": Fraction("1609.344") / 3600}
 TENTH = Fraction(1, 10)
@@ -176,6 +178,7 @@ def check_road(count, cycle, new_link, new_lane):
     """Returns whether the road has a two-way band."""
     text, sites, links = make_road(count, cycle, new_link, new_lane)
     run = subprocess.run([os.environ["PROGRAM"]], input=text, capture_output=True, text=True)
+    check_csv(text, run.returncode, run.stdout, run.stderr)
     if run.stdout.startswith("No two-way band"):
         assert run.returncode == 1 and "Warning" not in run.stdout
         return False
