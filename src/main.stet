@@ -85,9 +85,26 @@ fn print_answer(scheme: Scheme) -> u8 {
   print(list + report.describe(best.road, best.plan), 0)
 }
 
+spec fn sent_to_stderr() -> [u8] { Stderr.write.calls.flat_map(call => call.args.bytes) }
+
 // Standard output holds only the rows, so whatever else the planner has to know goes to standard
 // error. If that can't be written, there's nowhere left to say so.
 fn print_csv(scheme: Scheme) -> u8 {
+  claim result == 0 or result == 1 or result == 3
+  claim (result == 3) == (io.with_stdout failed)
+
+  // It's the same plan that print_answer reports.
+  spec found = search.best_cycle(scheme)
+  claim if result == 0 {
+    found.chosen is some(best)
+      and io.printed() == spreadsheet.describe(best.road, best.plan)
+      and sent_to_stderr() == report.warning_lines(best.road, best.road.sites.size)
+  }
+
+  claim if result == 1 {
+    found.chosen is none and io.printed() == "" and sent_to_stderr() == report.no_band
+  }
+
   best = search.best_cycle(scheme).chosen else {
     _ = Stderr.write(report.no_band)
     return 1
