@@ -4,6 +4,8 @@ import ./plans { Plan, is_on_the_clock, is_safe }
 import ./report
 import ./road { Road }
 
+part proofs/spreadsheet
+
 pub fn describe(road: Road, plan: Plan) -> Text {
   proved require is_on_the_clock(road, plan), is_safe(road, plan)
   claim result == lines_text(rows(road, plan))
