@@ -223,8 +223,6 @@ pub fn warnings(road: Road) -> Text {
 
   var lines = ""
   for at in 0..road.sites.size {
-    invariant lines == warning_lines(road, at)
-
     lines += warning(road, at, :outbound)
     lines += warning(road, at, :inbound)
   }

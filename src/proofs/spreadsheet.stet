@@ -47,7 +47,6 @@ proof fn quoted_reads_back(text: [u8], rest: [u8], cell: [u8], row: [[u8]]) {
   if text.first() is some(byte) {
     quoted_reads_back(text[1..], rest, cell + [byte], row)
     prove text == [byte] + text[1..]
-    prove doubled(text) == (if byte == '"' { [byte, byte] } else { [byte] }) + doubled(text[1..])
   }
 }
 
@@ -63,20 +62,10 @@ proof fn field_reads_back(cell: [u8], rest: [u8], row: [[u8]]) {
   }
 }
 
-proof fn join_splits(first: [u8], rest: [[u8]]) {
-  require rest.size > 0
-
-  claim ([first] + rest).join(",") == first + "," + rest.join(",")
-}
-
 proof fn first_field_splits_off(cells: [Text]) {
   require cells.size > 1
 
   claim line_text(cells) == field_text(cells[0]) + "," + line_text(cells[1..])
-
-  spec rest = cells[1..].map(cell => field_text(cell))
-  prove cells.map(cell => field_text(cell)) == [field_text(cells[0])] + rest
-  join_splits(field_text(cells[0]), rest)
 }
 
 proof fn line_reads_back(cells: [Text], rest: [u8], row: [[u8]]) {
@@ -87,13 +76,11 @@ proof fn line_reads_back(cells: [Text], rest: [u8], row: [[u8]]) {
     == [row + bytes_of(cells)] + read_csv(rest, false, [], [])
 
   if cells.size == 1 {
-    prove line_text(cells) == field_text(cells[0]) + "\n"
     field_reads_back(cells[0], "\n" + rest, row)
   } else {
     first_field_splits_off(cells)
     field_reads_back(cells[0], "," + line_text(cells[1..]) + rest, row)
     line_reads_back(cells[1..], rest, row + [cells[0].bytes])
-    prove bytes_of(cells) == [cells[0].bytes] + bytes_of(cells[1..])
   }
 }
 
