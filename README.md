@@ -3,7 +3,8 @@
 Chooses the offsets for temporary traffic signals that share a cycle, so that the widest band of cars
 can drive the road in both directions without stopping. It prints the offsets, a chart of time
 against distance, and the signals that pinch each band. It warns if a queue could back into a single
-lane. It can also choose the cycle from a range, and fit the greens to it.
+lane. It can also choose the cycle from a range, and fit the greens to it. With `--csv`, it prints
+[just the settings, for a spreadsheet](#settings-for-a-spreadsheet).
 
     stet build -o tmp/greenwave
     tmp/greenwave examples/valley.road
@@ -216,6 +217,37 @@ After one empty line comes the chosen cycle's whole plan, with any warnings. It'
 by typing in that cycle and its fitted greens. If no cycle has a band, the "No two-way band" message
 comes there instead, and the exit code is 1. A single cycle, such as `cycle: 80 s`, gets no list.
 
+## Settings for a spreadsheet
+
+    tmp/greenwave --csv examples/valley.road > valley.csv
+
+With `--csv`, before or after the file, standard output holds the plan's table as comma-separated
+values, and nothing else:
+
+```
+Signal,Traffic,At (m),Cycle,Offset,Green,Green ends,Then all-red
+Mill Lane,outbound,0,80,0.0,36.0,36.0,
+Mill Lane,inbound,0,80,0.0,36.0,36.0,
+Bridge,outbound,520,80,58.9,24.0,2.9,19.0
+Bridge,inbound,630,80,21.9,22.0,43.9,15.0
+Quarry Gate,outbound,1090,80,74.2,44.0,38.2,
+Quarry Gate,inbound,1090,80,74.2,44.0,38.2,
+Culvert,outbound,1600,80,57.5,28.0,5.5,14.0
+Culvert,inbound,1660,80,19.5,28.0,47.5,10.0
+```
+
+The rows and their figures are the table's, with the cycle added. For a range, they're the chosen
+cycle's. A plain signal's last field is empty. The text is UTF-8, and every line ends with LF.
+
+A name that holds a comma or a double quote goes inside double quotes, with each of its own double
+quotes doubled. Nothing else is quoted or changed. A spreadsheet may take a name such as `=A1` or
+`3-4` for a formula or a date, so import that column as text.
+
+**Any [queue warnings](#queue-warnings) go to standard error, so they aren't in the saved file,** and
+the exit code is still 0. If there's no two-way band, standard output is empty, the "No two-way band"
+message goes to standard error, and the exit code is 1. Bad input, and output that can't be written,
+are reported as they are without the option.
+
 ## What's proved, and what's tested
 
 Proved of the road, once its numbers have been read:
@@ -254,10 +286,10 @@ Proved of the plan, for every road that's accepted:
 Proved of what's printed:
 
 - Once the command line has been accepted, the command returns 2 unless it has read a road. For a
-  road, it returns 3 just when writing the answer fails.
-- Otherwise it returns 0, and has printed any list of cycles, the report of the chosen plan and
-  nothing else. Or it returns 1, and has printed any list and that there's no two-way band, and no
-  cycle tried has one in whole tenths of a second.
+  road, it returns 3 just when writing the answer to standard output fails.
+- Otherwise, without `--csv`, it returns 0, and has printed any list of cycles, the report of the
+  chosen plan and nothing else. Or it returns 1, and has printed any list and that there's no two-way
+  band, and no cycle tried has one in whole tenths of a second.
 - A range's list has a line for each cycle, in order. Each names the first site that doesn't fit, or
   rightly says that there's no band, or gives that cycle's widths and share, digit for digit. Only
   the chosen cycle is marked. A single cycle gets no list.
@@ -272,6 +304,17 @@ Proved of what's printed:
   beyond can hold, at a car every 2 s and 6 m a car, and for no other. The warnings have the right
   names, distances and order. With none, nothing is added. It isn't proved that real traffic keeps
   to those figures.
+
+Proved of `--csv`, unless it returns 2 or 3 as above:
+
+- It returns 0, has printed the header and the rows of that same chosen plan and nothing else, and
+  has sent that plan's warnings to standard error. Or no cycle tried has a two-way band, and it
+  returns 1, has printed nothing, and has sent that message to standard error.
+- Each row has the cells of the same row of the full plan's table, digit for digit, and the cycle as
+  the heading writes it. A field is quoted just when it holds a comma or a double quote.
+- The text reads back as the header and two rows for each site, each with eight fields and the
+  site's name, by a plain CSV reader that's written out in the proof. That assumes that no name holds
+  a line break. Reading the names from the file is only tested.
 
 It's also proved that no input makes the command crash or loop forever, in its own code or in the
 libraries that it calls. That doesn't cover running out of memory or waiting for input that never
@@ -289,6 +332,8 @@ Only tested:
 - What the chart draws. A script works out every row and axis label afresh, in exact fractions, on
   roads of up to 2,000 sites, and allows for no error.
 - The layout of the table. The same script reads every column back from the built program's output.
+- That other CSV readers agree. Stet's csv library reads back generated names. Python's reads back
+  the rows for every road and range that the scripts draw, and they're compared with the full plan's.
 - Which band gets an odd tenth, and that a band is placed away from the edges of a green where it
   has room. On tiny roads, every other setting of each site is tried, and none pinches less.
 - The exit codes for `--help`, a wrong option and a closed pipe, which come from libraries.
