@@ -250,14 +250,21 @@ are reported as they are without the option.
 
 ## What's proved, and what's tested
 
-Proved of the road, once its numbers have been read:
+**The proofs are about the road as the command read it. Reading your file is only tested,** so check
+the table's distances against the road. One fault is known: `1.200 m` is read as 1.2 m, when it
+should be refused. Write `1200 m`.
+
+Below, a plan is *safe* if each lane's greens take turns, with at least the stated all-reds between
+them, and each plain signal's two greens start together.
+
+Proved of the road:
 
 - A stretch's driving time is exactly the time in which a car at its stated speed covers its length,
   in km/h or mph. The times to each signal add up without rounding.
 - A range is accepted just when it doesn't run backward and has at most 1,000 cycles. The cycles
   tried are just those that its ends and its step give, shortest first.
-- A site can be added just when the longest cycle tried isn't too short for it, each all-red is long
-  enough to drive through the lane, and the road has room for another site.
+- A site's timings are accepted just when they fit in the longest cycle tried, and each all-red is
+  long enough to drive through the lane. A road can have up to 1,000,000,000 sites.
 
 Proved of the fitted greens, on every cycle that isn't too short:
 
@@ -277,8 +284,9 @@ Proved of the choice of cycle:
 Proved of the plan, for every road that's accepted:
 
 - A lane's two greens never overlap, and at least the stated all-red follows each.
-- Of two opposing cars that enter a lane on green at its stated speeds, one has driven its whole
-  length before the other goes in. That assumes that no queue holds it up.
+- Of two opposing cars that enter a lane on green, one reaches the far end before the other goes in.
+  That assumes that it keeps to the stated speed. **It doesn't cover a car that enters on amber, is
+  slower or is held up by a queue,** so allow for those in the all-red.
 - A car at the stated speeds, at any instant inside a band, finds every signal green.
 - Among safe plans in whole tenths of a second, none has a larger total of the two widths, or a
   wider narrower band. If any of them has a two-way band, the solver finds one.
@@ -307,14 +315,15 @@ Proved of what's printed:
 
 Proved of `--csv`, unless it returns 2 or 3 as above:
 
-- It returns 0, has printed the header and the rows of that same chosen plan and nothing else, and
-  has sent that plan's warnings to standard error. Or no cycle tried has a two-way band, and it
-  returns 1, has printed nothing, and has sent that message to standard error.
+- If a cycle tried has a two-way band, it prints just the header and the chosen plan's rows, sends
+  that plan's warnings to standard error, and returns 0. If none has, it prints nothing, sends the
+  "No two-way band" message to standard error, and returns 1. **If standard error can't be written,
+  the warnings or the message are lost,** and the exit code doesn't show it.
 - Each row has the cells of the same row of the full plan's table, digit for digit, and the cycle as
   the heading writes it. A field is quoted just when it holds a comma or a double quote.
 - The text reads back as the header and two rows for each site, each with eight fields and the
   site's name, by a plain CSV reader that's written out in the proof. That assumes that no name holds
-  a line break. Reading the names from the file is only tested.
+  a line break.
 
 It's also proved that no input makes the command crash or loop forever, in its own code or in the
 libraries that it calls. That doesn't cover running out of memory or waiting for input that never
@@ -324,8 +333,9 @@ of its cycles, so 1,000 cycles on 1,000 sites take about ten seconds.
 
 Only tested:
 
-- Reading the file: that each number ends up in the right place, that a good file is accepted, and
-  the messages for a bad one. Generated roads are written out and read back.
+- Reading the file: that each name and number ends up in the right place, that a good file is
+  accepted, and that a bad one is refused with the right message. Generated roads are written out and
+  read back.
 - That a file with the chosen cycle and greens typed in prints the same plan, since that depends on
   reading it. A script fits the greens of drawn roads a second at a time, types in every cycle, and
   compares the whole answer.
