@@ -57,3 +57,49 @@ README.md or NOTES.md names each of these. They were tried, and could hurt a use
   commas, quotes, accents and invisible characters, line endings, other encodings, and the same file
   twice. Also closed input and output, and the program piped into itself.
 - Large roads. 10,000 sites took under 2 s, and 1,000 cycles on 1,000 sites took 5 to 9 s.
+
+## 2027-01-07, at f4701c5
+
+A second look at the same code, in the places that the review above left. **No new bug was found.**
+The `1.200 m` bug is still there.
+
+### More known gaps, for the owner to decide
+
+These follow the rules in README.md and NOTES.md, but could mislead or hurt a user.
+
+- **A band of 0.1 s counts as a plan, and `--csv` doesn't show how wide the bands are.** On a cycle of
+  60 s, two signals with `green 15 s` stand 150 m apart, at 36 km/h. That gives "No two-way band".
+  With `green 15.1 s`, it gives bands of 0.1 s, which no driver could keep to. The full plan states
+  that width, but `--csv` gives ordinary rows and exit code 0, with nothing on standard error. Should
+  a band that's narrower than one car's 2 s get a warning?
+- **The chart can show a working signal as always red.** A column is one instant, so a green that's
+  shorter than 1/32 of the cycle can fall between two. Here the whole row for `Pass (in)` is `#`,
+  though the table rightly gives it a green from 192.0 to 202.0, which the inbound band fills:
+
+      cycle: 360 s
+      single-lane Pass: length 1200 m, speed 30 km/h, green 34/10 s, all-red 150 s
+
+  Should such a green always get a column, or the chart a note?
+- **A fitted green can leave no room for a single long vehicle.** On a cycle of 120 s, a lane with
+  `green at least 10 s` and `all-red 15 s` stands 72 m before a signal. Its outbound green grows to
+  24 s, whose 12 cars take all 72 m, and there's no warning. If that signal stops them and one is a
+  lorry, the last is left in the lane. The 10 s that were asked for needed 30 m. Should fitting keep
+  a margin?
+
+### What was tried
+
+- The chart and the pinches, on 4,000 random roads with cycles from 0.8 s to nearly 1,000,000 s,
+  against a separate model in exact fractions. Every cell of about 130,000 rows agreed, as did every
+  list of pinches. Each road gave the same two widths when it was typed from its other end.
+- Both example files, cut short at every byte. A cut at the end of a site's line gives the plan for
+  the shorter road, since nothing marks a road's end. Every other cut is refused.
+- Files reached through good, broken and circular links, a named pipe, a terminal and odd file names.
+  Input that arrives slowly, a reader that stalls for 35 s, non-blocking pipes, 500 KB of warnings, a
+  limit on the output file's size, and an interrupt while reading. Nothing was lost without an error.
+- 28 names, among them Japanese, Korean, Hindi, Thai, Hebrew and Persian ones, and ones that look like
+  keywords or settings. Columns line up, and the CSV reads back. A name with an invisible direction
+  mark is refused, as holding a control character. `Gate #2` and `Gate 1:2` are rightly refused, but
+  the message is about the fields and not the name.
+- The all-reds and cycles that refusals ask for, on 300 lanes. Each is the least that's accepted.
+- README.md's sample answers, which match the program's, and its times. 1,000 cycles on 1,000 lanes,
+  with a different speed in mph for each stretch and direction, took 9.5 s and 18 MB.
