@@ -607,6 +607,30 @@ test "bad input gets a message and no plan" with scenarios {
   })
 }
 
+test "a number in any other form is refused, even if it has a value in tenths" with scenarios {
+  length = """
+    cycle: 80 s
+    single-lane Pass: length 1.200 m, speed 50 km/h, green 24 s, all-red 15 s
+    """
+  speed = """
+    cycle: 80 s
+    signal A: green 30 s
+    road: length 1400 m, speed 50/45.00 km/h
+    signal B: green 30 s
+    """
+  step = "cycle: 60 to 120 s, step 1e1 s\nsignal A: red 30 s\n"
+  rule = "has to be a number from 0.1 to 1000000, with at most one decimal place"
+  with_tool(() => {
+    expect run_command("", input: length) == refusal("line 2: length {rule}")
+    expect run_command("--csv", input: speed) == refusal("line 3: speed {rule}")
+    expect run_command("", input: step) == refusal("line 1: step {rule}")
+    for green in ["30.00", ".5", "5.", "+30", "3e1"] {
+      expect run_command("", input: "cycle: 80 s\nsignal A: green {green} s")
+        == refusal("line 2: green {rule}")
+    }
+  })
+}
+
 test "a refused range gets no list" with scenarios {
   too_short = """
     cycle: 40 to 69 s
