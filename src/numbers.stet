@@ -13,7 +13,23 @@ pub spec fn short_text(tenths: Int) -> [u8] {
   if tenths % 10 == 0 { signed_decimal(tenths / 10) } else { fixed_text(tenths) }
 }
 
+spec fn are_digits(text: [u8]) -> Bool {
+  text.size > 0 and every c in text { '0' <= c <= '9' }
+}
+
+// Says whether the text is digits, then perhaps a point and exactly one digit, and has this value.
+spec fn spells(text: [u8], tenths: Int) -> Bool {
+  point = text.size - 2
+  if are_digits(text) { return tenths == 10 * value_of_digits(text, 10) }
+  point > 0
+    and are_digits(text[..point])
+    and text[point] == '.'
+    and '0' <= text[point + 1] <= '9'
+    and tenths == 10 * value_of_digits(text[..point], 10) + Int(text[point + 1] - '0')
+}
+
 pub fn parse(text: Str) -> Tenths? {
+  claim every tenths: Tenths { (result == tenths) == spells(text, tenths) }
   claim every tenths: Tenths {
     if text == fixed_text(tenths) { result == tenths }
   }

@@ -96,6 +96,45 @@ test "every number ends up where the planner put it" (rest: List<Next>) {
   expect found.links == rest.map(next => next.link)
 }
 
+// Each star is a place where a number stands. The file is good with 30 in all of them.
+const starred = """
+  cycle: * to 999 s, step * s
+  signal A: green */* s
+  road: length * m, speed */* km/h
+  single-lane B: length * m, speed */* mph, green at least */* s, all-red */* s
+  road: length 9 m, speed * mph
+  signal C: red * s
+  """
+
+// Returns what's read with this spelling in one place, or none if the file is refused.
+fn read_with(template: Str, place: Int, spelling: Str) -> Scheme? {
+  var text = ""
+  for at, piece in template.split('*').list() {
+    text += (if at == 0 { "" } else if at == place + 1 { spelling } else { "30" }) + piece
+  }
+
+  parse(text) catch _ { none }
+}
+
+test "a number is read as it's written, or refused, wherever it stands" {
+  template = each(starred, "cycle: * s\nsignal A: red 1 s", "cycle: 1 to * s\nsignal A: red 1 s")
+  whole = each("", "30", "030", "3_0", "3 0", "3,0", "0x1e", "\u{ff13}\u{ff10}")
+  rest = each("", ".0", ".5", ".", ".00", ".50", ".500", ",5", ". 5", ".5.", "e0", ".5e1", "E-1")
+  for place in 0..template.count("*") {
+    found = read_with(template, place, whole + rest)
+    if ["30", "030"].has(whole) and ["", ".0", ".5"].has(rest) {
+      expect found is not none and found == read_with(template, place, "30" + rest)
+      expect (found == read_with(template, place, "30")) == (rest != ".5")
+    } else {
+      expect found is none
+    }
+
+    for sign in ["+", "-"] {
+      expect read_with(template, place, sign + whole + rest) is none
+    }
+  }
+}
+
 test "reads a file that was saved on Windows" {
   expect parse("\u{feff}" + sample.replace("\n", "\r\n")) == parse(sample)
 }
