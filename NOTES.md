@@ -18,6 +18,7 @@
 11. The plan is just what I'd get by typing in the chosen cycle and its fitted greens.
 12. With `--csv`, every figure in the rows is the one that the full plan gives for the same file.
 13. With `--csv`, the output reads back as the header and two rows for each site, each with eight fields and the name as I typed it.
+14. A number is read just as I wrote it, as digits and then perhaps a point and exactly one digit, or the file is refused.
 
 ## Other rules
 The owner has settled these:
@@ -31,6 +32,7 @@ The owner has settled these:
 - A range that holds only one cycle, such as `80 to 84 s`, gets a list of one line.
 
 And the rest:
+- A number may have leading zeros, so `030` is 30.
 - The clock starts when the first outbound signal turns green.
 - A band or a green includes the instant that it starts, and not the instant that it ends.
 - Time that a single lane's greens and all-reds leave over in the cycle, after any `green at least` has grown, lengthens its all-reds, in whichever split suits the bands.

@@ -35,7 +35,8 @@ Give the cycle, and then the sites from one end to the other, with a `road` betw
   all-red that's too short to drive through the lane is refused.
 - A `speed`, `green`, `red` or `all-red` can be a pair, such as `24/22`. The first is *outbound*, in
   the order of the file, and the second is *inbound*.
-- Numbers run from 0.1 to 1000000, with at most one decimal place. Speeds are in `km/h` or `mph`.
+- A number is digits, then perhaps a point and exactly one digit, and runs from 0.1 to 1000000. Any
+  other form, such as `1.200`, `1,200`, `.5` or `+30`, is refused. Speeds are in `km/h` or `mph`.
 
 An ordinary `green` is exactly as long as stated. To have the greens or the cycle worked out for you,
 see [Fitted greens](#fitted-greens) and [A range of cycles](#a-range-of-cycles).
@@ -250,15 +251,17 @@ are reported as they are without the option.
 
 ## What's proved, and what's tested
 
-**The proofs are about the road as the command read it. Reading your file is only tested,** so check
-the table's distances against the road. One fault is known: `1.200 m` is read as 1.2 m, when it
-should be refused. Write `1200 m`.
+**The proofs are about the road as the command read it. Reading your file is mostly only tested,** so
+check the table's distances against the road.
 
 Below, a plan is *safe* if each lane's greens take turns, with at least the stated all-reds between
 them, and each plain signal's two greens start together.
 
 Proved of the road:
 
+- A number is accepted just when it's digits, then perhaps a point and exactly one digit, and is from
+  0.1 to 1000000. It then has the value that's written. Picking the numbers out of a line is only
+  tested.
 - A stretch's driving time is exactly the time in which a car at its stated speed covers its length,
   in km/h or mph. The times to each signal add up without rounding.
 - A range is accepted just when it doesn't run backward and has at most 1,000 cycles. The cycles

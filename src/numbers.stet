@@ -34,7 +34,12 @@ pub fn parse(text: Str) -> Tenths? {
     if text == fixed_text(tenths) { result == tenths }
   }
 
-  Tenths.of((try OnePlace.read(text)).units)
+  // OnePlace.read would take 1.200, which is how much of Europe writes 1,200, for 1.2.
+  (whole, fraction) = text.cut('.')
+  last = fraction else "0"
+  if last.size != 1 { return none }
+  units = try whole.parse_digits_max(10, 1_000_000)
+  Tenths.of(10 * units + (try last.parse_digits(10)))
 }
 
 // Always has the decimal place, so that a column lines up.
@@ -52,4 +57,5 @@ pub fn short(tenths: Int) -> Text {
 
 expect parse("12.5") == 125 and parse("0.1") == 1 and parse("1000000") == 10_000_000
 expect ["", "0", "-3", "1.25", "1000000.1", "ten"].all(text => parse(text) is none)
+expect parse("0".repeat(30) + "7.0") == 70 and parse("9".repeat(each(18, 19, 30))) is none
 expect fixed(0) == "0.0" and fixed(300) == "30.0" and short(300) == "30" and short(5) == "0.5"
