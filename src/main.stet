@@ -98,7 +98,7 @@ fn print_csv(scheme: Scheme) -> u8 {
   claim if result == 0 {
     found.chosen is some(best)
       and io.printed() == spreadsheet.describe(best.road, best.plan)
-      and sent_to_stderr() == report.warning_lines(best.road, best.road.sites.size)
+      and sent_to_stderr() == report.warning_lines(best.road, best.plan)
   }
 
   claim if result == 1 {

@@ -41,6 +41,14 @@ pub spec fn is_safe(road: Road, plan: Plan) -> Bool {
     and every at, site in road.sites { keeps_order(site, plan.offsets[at], road.cycle) }
 }
 
+// The time from the end of a direction's green at a lane to the start of the opposing green.
+pub spec fn all_red_after(road: Road, plan: Plan, at: Int, direction: Direction) -> Int {
+  if not (0 <= at < road.sites.size and at < plan.offsets.size) { return 0 }
+  offset = plan.offsets[at].get(direction)
+  opposing_offset = plan.offsets[at].outbound + plan.offsets[at].inbound - offset
+  wrapped(opposing_offset - offset, road.cycle) - road.sites[at].green.get(direction)
+}
+
 // A signal that's `drive` away is green in every tenth in which one of the band's cars reaches it.
 pub spec fn lets_through(
   band: Band,

@@ -1,10 +1,11 @@
 // Writes a plan out for the planner.
 import unicode
+import ./amber { all_red_needed, leaves_too_little }
 import ./chart
 import ./clock { wrap_part, wrapped }
 import ./numbers { fixed, fixed_text, short, short_text }
 import ./pinches { pinches_back, pinches_front }
-import ./plans { Plan, has_band, is_green_wave, is_on_the_clock, is_safe }
+import ./plans { Plan, all_red_after, has_band, is_green_wave, is_on_the_clock, is_safe }
 import ./queues { cars_let_in, could_back_into, next_site, queue_length, room_beyond }
 import ./road { Direction, Road, position }
 
@@ -37,7 +38,7 @@ pub fn describe(road: Road, plan: Plan) -> Text {
       + summary_text(road, plan, :outbound)
       + "\n"
       + summary_text(road, plan, :inbound)
-      + warnings_text(road)
+      + warnings_text(road, plan)
 
   sections = [
     "Cycle: {short(road.cycle)} s. {clock_note}\n",
@@ -58,8 +59,7 @@ spec fn is_row_for(row: [Text], road: Road, plan: Plan, at: Int, direction: Dire
   site = road.sites[at]
   offset = plan.offsets[at].get(direction)
   green = site.green.get(direction)
-  opposing_offset = plan.offsets[at].outbound + plan.offsets[at].inbound - offset
-  all_red = wrapped(opposing_offset - offset, road.cycle) - green
+  all_red = all_red_after(road, plan, at, direction)
   row.size == (if site.lane is none { 6 } else { 7 })
     and row[0] == site.name
     and row[1] == direction.name
@@ -190,20 +190,24 @@ fn names(road: Road, sites: [Size]) -> Text {
 }
 
 // The warnings come after an empty line. If there are none, there's no empty line either.
-spec fn warnings_text(road: Road) -> [u8] {
-  lines = warning_lines(road, road.sites.size)
+spec fn warnings_text(road: Road, plan: Plan) -> [u8] {
+  lines = warning_lines(road, plan)
   if lines.is_empty() { [] } else { "\n" + lines }
 }
 
-// The warnings about the first `count` sites.
-pub spec fn warning_lines(road: Road, count: Int) -> [u8] {
-  if count <= 0 { return [] }
-  warning_lines(road, count - 1)
-    + warning_text(road, count - 1, :outbound)
-    + warning_text(road, count - 1, :inbound)
+pub spec fn warning_lines(road: Road, plan: Plan) -> [u8] {
+  queue_lines(road, road.sites.size) + amber_lines(road, plan, road.sites.size)
 }
 
-spec fn warning_text(road: Road, at: Int, direction: Direction) -> [u8] {
+// The queue warnings about the first `count` sites.
+spec fn queue_lines(road: Road, count: Int) -> [u8] {
+  if count <= 0 { return [] }
+  queue_lines(road, count - 1)
+    + queue_text(road, count - 1, :outbound)
+    + queue_text(road, count - 1, :inbound)
+}
+
+spec fn queue_text(road: Road, at: Int, direction: Direction) -> [u8] {
   if not could_back_into(road, at, direction) { return [] }
   "Warning: the "
     + direction.name
@@ -218,8 +222,29 @@ spec fn warning_text(road: Road, at: Int, direction: Direction) -> [u8] {
     + " m.\n"
 }
 
+// The amber warnings about the first `count` sites.
+spec fn amber_lines(road: Road, plan: Plan, count: Int) -> [u8] {
+  if count <= 0 { return [] }
+  amber_lines(road, plan, count - 1)
+    + amber_text(road, plan, count - 1, :outbound)
+    + amber_text(road, plan, count - 1, :inbound)
+}
+
+spec fn amber_text(road: Road, plan: Plan, at: Int, direction: Direction) -> [u8] {
+  if not leaves_too_little(road, plan, at, direction) { return [] }
+  "Warning: the "
+    + direction.name
+    + " all-red at "
+    + name_of(road, at)
+    + " leaves too little for amber: it needs "
+    + short_text(all_red_needed(road, at, direction))
+    + " s, and has "
+    + short_text(all_red_after(road, plan, at, direction))
+    + " s.\n"
+}
+
 pub fn warnings(road: Road) -> Text {
-  claim result == warning_lines(road, road.sites.size)
+  claim result == queue_lines(road, road.sites.size)
 
   var lines = ""
   for at in 0..road.sites.size {
@@ -233,7 +258,7 @@ pub fn warnings(road: Road) -> Text {
 // Returns no text if there's nothing to warn of.
 fn warning(road: Road, at: Size, direction: Direction) -> Text {
   proved require at < road.sites.size
-  claim result == warning_text(road, at, direction)
+  claim result == queue_text(road, at, direction)
 
   overflow = queues.overflow(road, at, direction) else return ""
   queue = "the {direction.name} queue at {road.sites[overflow.waits_at].name}"

@@ -156,8 +156,8 @@ def check_chart(chart, sites, links, table, fronts):
     assert not chart.rows
 
 
-def meters(distance):
-    return written(distance).removesuffix(".0")
+def short(number):
+    return written(number).removesuffix(".0")
 
 
 def queue_warnings(sites, links):
@@ -170,7 +170,19 @@ def queue_warnings(sites, links):
             if cars > room // 6:
                 yield (
                     f"Warning: the {DIRECTIONS[side]} queue at S{following} could back into S{at}: "
-                    f"it needs {meters(6 * cars)} m, and has {meters(room)} m.\n"
+                    f"it needs {short(6 * cars)} m, and has {short(room)} m.\n"
+                )
+
+
+def amber_warnings(sites, rows):
+    """Sends a car into each lane as its amber ends, and sees if it's out before the all-red is."""
+    for at, (_, lane, _) in enumerate(sites):
+        for side, direction in enumerate(DIRECTIONS):
+            leaves, all_red = 3 + lane.times[side], rows[2 * at + side][-1]
+            if lane is not NO_LANE and leaves > all_red:
+                yield (
+                    f"Warning: the {direction} all-red at S{at} leaves too little for amber: "
+                    f"it needs {short(ceil(leaves * 10) * TENTH)} s, and has {short(all_red)} s.\n"
                 )
 
 
@@ -222,7 +234,7 @@ def check_road(count, cycle, new_link, new_lane):
         assert (front, back) == (set(summary[5].split(", ")), set(summary[6].split(", ")))
 
     # Nothing else follows the last band's summary.
-    warnings = "".join(queue_warnings(sites, links))
+    warnings = "".join([*queue_warnings(sites, links), *amber_warnings(sites, rows)])
     assert run.stdout[summary.end() :] == (warnings and "\n" + warnings), text
 
     check_chart(Chart(run.stdout, cycle, widths, rows[-1][0]), sites, links, rows, fronts)
