@@ -1,8 +1,7 @@
 # Notes
 
 ## Open questions
-- Is standard error the right place for queue warnings with `--csv`? The ticket keeps them off standard output, but rule 7 says that every printed plan warns me, and the crew sets the controllers from these rows. So they go to standard error for now, and the exit code is still 0.
-- Should a name that starts with `=`, `+`, `-` or `@` be guarded with `--csv`? A spreadsheet may run it as a formula. It's written as typed for now, since the ticket says that nothing else is quoted or changed.
+None.
 
 ## Rules that must always hold
 1. Opposing traffic is never given the same single lane at once.
@@ -11,9 +10,9 @@
 4. With the plan's cycle and greens, no other safe offsets give a wider two-way band, with the offsets and the bands' edges in whole tenths of a second.
 5. I'm told that there's no two-way band when no cycle tried has one in whole tenths, and only then.
 6. The offsets, the chart and the pinching signals that I'm shown all describe the same plan.
-7. Every printed plan warns me of each lane and direction whose green lets in more cars than the road beyond can hold, and of no other. With `--csv`, the warnings go to standard error.
-8. Once the greens are fitted, a warning never changes an offset, a band, the chart or the exit code.
-9. Fitting never causes a queue warning, and never lengthens a green that's already warned of.
+7. Every printed plan warns me of each lane and direction whose green lets in more cars than the road beyond can hold, of each all-red in the table that leaves less than 3 s for amber, and of no other. With `--csv`, the warnings go to standard error.
+8. Fitting heeds only queues. Beyond that, a warning never changes a green, an offset, a band, the choice of cycle, the chart or the exit code.
+9. Fitting never causes a queue warning, and never lengthens a green whose queue is already warned of.
 10. No cycle tried has a larger share than the chosen one, compared exactly, and no shorter one has as large a share.
 11. The plan is just what I'd get by typing in the chosen cycle and its fitted greens.
 12. With `--csv`, every figure in the rows is the one that the full plan gives for the same file.
@@ -23,13 +22,15 @@
 ## Other rules
 The owner has settled these:
 - Sites that are too close for a queue get a warning, by the rule in README.md, and aren't refused.
-- Amber is part of the all-red.
+- Amber is part of the all-red, and is taken as 3 s.
 - Whole tenths of a second are fine enough, and rules 4 and 5 stand as worded.
 - "Widest" is the largest total of the two widths, shared as evenly as the greens allow.
 - An all-red that's too short to drive through its lane is refused.
 - A plain signal's two greens start together.
 - Names may hold commas, and all else that the rule on names below allows.
 - A range that holds only one cycle, such as `80 to 84 s`, gets a list of one line.
+- With `--csv`, warnings go to standard error, and a name such as `=1+1` is written as typed.
+- Fitting keeps no margin on the road beyond, and ignores the next signal's green.
 
 And the rest:
 - A number may have leading zeros, so `030` is 30.

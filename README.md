@@ -2,8 +2,9 @@
 
 Chooses the offsets for temporary traffic signals that share a cycle, so that the widest band of cars
 can drive the road in both directions without stopping. It prints the offsets, a chart of time
-against distance, and the signals that pinch each band. It warns if a queue could back into a single
-lane. It can also choose the cycle from a range, and fit the greens to it. With `--csv`, it prints
+against distance, and the signals that pinch each band. It [warns](#warnings) if a queue could back
+into a single lane, or an all-red leaves too little for amber. It can also choose the cycle from a
+range, and fit the greens to it. With `--csv`, it prints
 [just the settings, for a spreadsheet](#settings-for-a-spreadsheet).
 
     stet build -o tmp/greenwave
@@ -32,7 +33,8 @@ Give the cycle, and then the sites from one end to the other, with a `road` betw
 - A `signal` stops both directions at one place, and turns green for both at once.
 - A `single-lane` has a signal at each end, and they take turns. Its `all-red` is the least time from
   the end of a direction's green to the start of the opposing green. **Include any amber in it.** An
-  all-red that's too short to drive through the lane is refused.
+  all-red that's too short to drive through the lane is refused, and a plan that leaves
+  [too little for amber](#amber) gets a warning.
 - A `speed`, `green`, `red` or `all-red` can be a pair, such as `24/22`. The first is *outbound*, in
   the order of the file, and the second is *inbound*.
 - A number is digits, then perhaps a point and exactly one digit, and runs from 0.1 to 1000000. Any
@@ -111,11 +113,17 @@ The two bands have the largest possible total, shared as evenly as the greens al
 are exact fractions. Offsets and the edges of bands are whole tenths of a second, rounded so that a
 band is never overstated. The bands take no account of queues or acceleration.
 
-## Queue warnings
+## Warnings
+
+A plan ends with any warnings, in one block. Queues come first, and then amber. Each kind follows the
+order of the file, outbound before inbound. They change nothing else in the plan, and the exit code
+is still 0.
+
+### Queues
 
 Cars that leave a single lane may meet red at the next signal. If the road between can't hold them
 all, the last are still in the lane when the opposing signal turns green. Where that could happen,
-the plan ends with warnings, such as these for two lanes that are 20 m apart:
+the plan has warnings, such as these for two lanes that are 20 m apart:
 
 ```
 Warning: the outbound queue at Culvert could back into Bridge: it needs 72 m, and has 20 m.
@@ -129,9 +137,6 @@ on is shorter than that direction's green needs. An exact fit gets none. The nex
 signal or another lane, and the offsets play no part. Cars that leave a plain signal, or the last
 site in their direction, get no warning.
 
-The warnings follow the lanes in the order of the file, outbound before inbound. They change nothing
-else in the plan, and the exit code is still 0.
-
 **Long vehicles, or a queue that grows over several cycles, can need more room than the rule says,**
 so a plan with no warning can still block a lane.
 
@@ -140,6 +145,24 @@ If you get a warning, you can:
 - Shorten that green, which is the one at the lane that the queue backs into, in that direction.
 - Move the sites apart.
 - Run two close lanes as one, with a single `single-lane` that covers both and the road between.
+
+### Amber
+
+Amber is the first part of an all-red, and is taken to last 3 s. A car that enters a lane at the end
+of it still has to drive through. So each direction needs its driving time through the lane, rounded
+up to a tenth, plus 3 s. There's a warning wherever the table's `Then all-red` is shorter, as for a
+lane of 100 m at 36 km/h:
+
+```
+Warning: the outbound all-red at Bridge leaves too little for amber: it needs 13 s, and has 10 s.
+```
+
+**An amber that's longer than 3 s needs that much more all-red, and gets no warning.** Nor does a car
+that's slower than the stated speed.
+
+To end the warning, state an `all-red` of at least what it needs. A longer cycle may not do it, since
+spare time goes to fitted greens, or to whichever all-red suits the bands. Neither fitting nor the
+choice of cycle heeds amber.
 
 ## Fitted greens
 
@@ -158,10 +181,10 @@ Outbound's part is rounded up to a whole second, and inbound gets the rest. On a
 Bridge has 54 s left over, and gets greens of 50/40 s.
 
 But a green grows only by as many whole seconds as the road beyond can hold, by the rule for queue
-warnings. One that's already warned of doesn't grow, and one whose cars meet no further signal has no
-such limit. Seconds that one green can't take go to the other, within its own limit. Whatever remains
-lengthens the all-reds. **A fitted green can fill the road beyond,** which leaves no margin for long
-vehicles. Where you need one, give an ordinary `green`.
+warnings. One whose queue is already warned of doesn't grow, and one whose cars meet no further signal
+has no such limit. Seconds that one green can't take go to the other, within its own limit. Whatever
+remains lengthens the all-reds. **A fitted green can fill the road beyond,** which leaves no margin for
+long vehicles. Where you need one, give an ordinary `green`.
 
 `at least` is refused at a `signal`, and `red` at a `single-lane`.
 
@@ -244,7 +267,7 @@ A name that holds a comma or a double quote goes inside double quotes, with each
 quotes doubled. Nothing else is quoted or changed. A spreadsheet may take a name such as `=A1` or
 `3-4` for a formula or a date, so import that column as text.
 
-**Any [queue warnings](#queue-warnings) go to standard error, so they aren't in the saved file,** and
+**Any [warnings](#warnings) go to standard error, so they aren't in the saved file,** and
 the exit code is still 0. If there's no two-way band, standard output is empty, the "No two-way band"
 message goes to standard error, and the exit code is 1. Bad input, and output that can't be written,
 are reported as they are without the option.
@@ -288,7 +311,8 @@ Proved of the plan, for every road that's accepted:
 
 - A lane's two greens never overlap, and at least the stated all-red follows each.
 - Of two opposing cars that enter a lane on green, one reaches the far end before the other goes in.
-  That assumes that it keeps to the stated speed. **It doesn't cover a car that enters on amber, is
+  Where there's no amber warning, that's also so of a car that enters up to 3 s after its green.
+  Both assume that it keeps to the stated speed. **They don't cover a longer amber, or a car that's
   slower or is held up by a queue,** so allow for those in the all-red.
 - A car at the stated speeds, at any instant inside a band, finds every signal green.
 - Among safe plans in whole tenths of a second, none has a larger total of the two widths, or a
@@ -312,9 +336,11 @@ Proved of what's printed:
 - The signals that are listed as pinching a band are just those that do, and each edge has at least
   one.
 - A plan ends with a warning for each lane and direction whose green lets in more cars than the road
-  beyond can hold, at a car every 2 s and 6 m a car, and for no other. The warnings have the right
-  names, distances and order. With none, nothing is added. It isn't proved that real traffic keeps
-  to those figures.
+  beyond can hold, at a car every 2 s and 6 m a car, and for no other. It isn't proved that real
+  traffic keeps to those figures.
+- Next comes a warning for each `Then all-red` that's shorter than its driving time, rounded up, plus
+  3 s, and for no other. An all-red that's stated as at least that long never gets one.
+- The warnings have the right names, figures and order. With none, nothing is added.
 
 Proved of `--csv`, unless it returns 2 or 3 as above:
 

@@ -1,8 +1,28 @@
 // Finds the all-reds that are too short for a car that enters a single lane on amber.
 //
 // Amber is the first part of an all-red. What counts is the plan's all-red, and not the stated one.
-import ./plans { Plan, all_red_after, is_safe, shows_green }
+import ./plans { Plan, all_red_after, is_on_the_clock, is_safe, shows_green }
 import ./road { Direction, Road, clears }
+
+const amber_time = 30  // tenths of a second
+
+// An all-red that's shorter than it needs to be.
+pub data Shortfall { needed: Int, all_red: Int }
+
+// Checks the all-red that follows this direction's green at site `at`.
+pub fn shortfall(road: Road, plan: Plan, at: Size, direction: Direction) -> Shortfall? {
+  proved require is_on_the_clock(road, plan), is_safe(road, plan), at < road.sites.size
+  claim (result is not none) == leaves_too_little(road, plan, at, direction)
+  claim if result is some(found) {
+    found.needed == all_red_needed(road, at, direction)
+      and found.all_red == all_red_after(road, plan, at, direction)
+  }
+
+  lane = try road.sites[at].lane
+  needed = lane.stretch.time_to_clear(direction) + amber_time
+  all_red = plan.all_red(road, at, direction)
+  if all_red < needed { Shortfall { needed, all_red } } else { none }
+}
 
 // A direction needs its driving time through the lane, rounded up to a tenth, and 3 s of amber.
 pub spec fn all_red_needed(road: Road, at: Int, direction: Direction) -> Int {

@@ -39,7 +39,7 @@ import ./spreadsheet
 // is for the one whose bands take the largest share of the cycle, or the shorter one on a tie.
 //
 // With --csv, standard output holds the plan's table as comma-separated values, and nothing else.
-// Any queue warnings go to standard error, as does the message that there's no two-way band.
+// Any warnings go to standard error, as does the message that there's no two-way band.
 //
 // Exits with 1 if there's no two-way band, 2 for bad input, and 3 if the answer can't be written.
 // A closed pipe ends it with 141.
@@ -111,7 +111,7 @@ fn print_csv(scheme: Scheme) -> u8 {
   }
 
   exit_code = print(spreadsheet.describe(best.road, best.plan), 0)
-  if exit_code == 0 { _ = Stderr.write(report.warnings(best.road)) }
+  if exit_code == 0 { _ = Stderr.write(report.warnings(best.road, best.plan)) }
   exit_code
 }
 

@@ -130,6 +130,8 @@ test "warns of a queue that could back into a lane, after the whole plan" with s
 
     Warning: the outbound queue at Culvert could back into Bridge: it needs 72 m, and has 20 m.
     Warning: the inbound queue at Bridge could back into Culvert: it needs 84 m, and has 20 m.
+    Warning: the inbound all-red at Bridge leaves too little for amber: it needs 16.2 s, and has 15 s.
+    Warning: the outbound all-red at Culvert leaves too little for amber: it needs 10.2 s, and has 10 s.
 
     """
   with_tool(() => {
@@ -160,12 +162,14 @@ test "an exact fit in one direction leaves the warning in the other" with scenar
       Pinched at the back by:  Bridge
 
     Warning: the inbound queue at Bridge could back into Culvert: it needs 84 m, and has 72 m.
+    Warning: the inbound all-red at Bridge leaves too little for amber: it needs 16.2 s, and has 15 s.
+    Warning: the outbound all-red at Culvert leaves too little for amber: it needs 10.2 s, and has 10 s.
 
     """
   with_tool(() => { expect ending_of(run_command("", input: input)) == ending })
 }
 
-test "a road that holds both queues adds nothing, not even an empty line" with scenarios {
+test "a road that holds both queues gets no warning of either" with scenarios {
   input = """
     cycle: 80 s
     single-lane Bridge: length 110 m, speed 30 km/h, green 24 s, all-red 15 s
@@ -180,6 +184,9 @@ test "a road that holds both queues adds nothing, not even an empty line" with s
     The inbound band is 7.7 s wide, and passes Culvert from 21.8 until 29.5.
       Pinched at the front by: Bridge
       Pinched at the back by:  Culvert
+
+    Warning: the outbound all-red at Bridge leaves too little for amber: it needs 16.2 s, and has 15 s.
+    Warning: the inbound all-red at Culvert leaves too little for amber: it needs 10.2 s, and has 10 s.
 
     """
   with_tool(() => { expect ending_of(run_command("", input: input)) == ending })
@@ -257,12 +264,14 @@ test "warnings are in the order of the lanes, and outbound comes first" with sce
     Warning: the outbound queue at East could back into Middle: it needs 144 m, and has 30.5 m.
     Warning: the inbound queue at West could back into Middle: it needs 156 m, and has 40 m.
     Warning: the inbound queue at Middle could back into East: it needs 138 m, and has 30.5 m.
+    Warning: the inbound all-red at West leaves too little for amber: it needs 6.6 s, and has 6 s.
+    Warning: the outbound all-red at East leaves too little for amber: it needs 6.6 s, and has 6 s.
 
     """
   with_tool(() => { expect ending_of(run_command("", input: input)) == ending })
 }
 
-test "cars that leave a plain signal get no warning" with scenarios {
+test "cars that leave a plain signal get no warning, and no empty line is added" with scenarios {
   input = """
     cycle: 60 s
     signal A: green 30 s
@@ -359,6 +368,10 @@ test "greens are fitted to a single cycle, which gets no list" with scenarios {
       Pinched at the front by: Bridge
       Pinched at the back by:  Bridge
 
+    Warning: the outbound all-red at Bridge leaves too little for amber: it needs 16.2 s, and has 15 s.
+    Warning: the inbound all-red at Bridge leaves too little for amber: it needs 16.2 s, and has 15 s.
+    Warning: the outbound all-red at Culvert leaves too little for amber: it needs 10.2 s, and has 10 s.
+
     """
   with_tool(() => {
     expect without_chart(run_command("", input: input)) == expected
@@ -426,6 +439,11 @@ test "lists the cycles, and then prints the plan that typing in the chosen one g
       Pinched at the front by: Culvert
       Pinched at the back by:  Bridge
 
+    Warning: the outbound all-red at Bridge leaves too little for amber: it needs 16.2 s, and has 15 s.
+    Warning: the inbound all-red at Bridge leaves too little for amber: it needs 16.2 s, and has 15 s.
+    Warning: the outbound all-red at Culvert leaves too little for amber: it needs 10.2 s, and has 10 s.
+    Warning: the inbound all-red at Culvert leaves too little for amber: it needs 10.2 s, and has 10 s.
+
     """
   with_tool(() => {
     write_file("valley.road", valley)
@@ -461,6 +479,11 @@ test "shares that print the same are still told apart" with scenarios {
     The inbound band is 16.8 s wide, and passes Culvert from 91.5 until 13.3.
       Pinched at the front by: Quarry Gate
       Pinched at the back by:  Mill Lane
+
+    Warning: the outbound all-red at Bridge leaves too little for amber: it needs 16.2 s, and has 15 s.
+    Warning: the inbound all-red at Bridge leaves too little for amber: it needs 16.2 s, and has 15 s.
+    Warning: the outbound all-red at Culvert leaves too little for amber: it needs 10.2 s, and has 10 s.
+    Warning: the inbound all-red at Culvert leaves too little for amber: it needs 10.2 s, and has 10 s.
 
     """
   with_tool(() => {
@@ -502,6 +525,9 @@ test "fitting stops short of a new warning, and leaves one that was there" with 
       Pinched at the back by:  Culvert
 
     Warning: the inbound queue at Bridge could back into Culvert: it needs 78 m, and has 65 m.
+    Warning: the outbound all-red at Bridge leaves too little for amber: it needs 16.2 s, and has 15 s.
+    Warning: the inbound all-red at Bridge leaves too little for amber: it needs 16.2 s, and has 15 s.
+    Warning: the outbound all-red at Culvert leaves too little for amber: it needs 10.2 s, and has 10 s.
 
     """
   with_tool(() => {
@@ -713,9 +739,14 @@ test "--csv prints just the table, and may come before the file" with scenarios 
     Culvert,inbound,1660,80,19.5,28.0,47.5,10.0
 
     """
+  stderr = """
+    Warning: the inbound all-red at Bridge leaves too little for amber: it needs 16.2 s, and has 15 s.
+    Warning: the inbound all-red at Culvert leaves too little for amber: it needs 10.2 s, and has 10 s.
+
+    """
   with_tool(() => {
     write_file("valley.road", road)
-    expect run_command("--csv valley.road") == CommandResult { stdout }
+    expect run_command("--csv valley.road") == CommandResult { stdout, stderr }
   })
 }
 
@@ -742,9 +773,16 @@ test "--csv gives the chosen cycle's rows and no list, and may follow the file" 
     Culvert,inbound,1660,100,77.5,40.0,17.5,10.0
 
     """
+  stderr = """
+    Warning: the outbound all-red at Bridge leaves too little for amber: it needs 16.2 s, and has 15 s.
+    Warning: the inbound all-red at Bridge leaves too little for amber: it needs 16.2 s, and has 15 s.
+    Warning: the outbound all-red at Culvert leaves too little for amber: it needs 10.2 s, and has 10 s.
+    Warning: the inbound all-red at Culvert leaves too little for amber: it needs 10.2 s, and has 10 s.
+
+    """
   with_tool(() => {
     write_file("range.road", road)
-    expect run_command("range.road --csv") == CommandResult { stdout }
+    expect run_command("range.road --csv") == CommandResult { stdout, stderr }
   })
 }
 
@@ -767,8 +805,12 @@ test "--csv quotes a name that holds a comma or a double quote" with scenarios {
     St Mary's Brücke,inbound,800.9,72.5,67.7,45.0,40.2,
 
     """
+  stderr = """
+    Warning: the outbound all-red at The "Plough" leaves too little for amber: it needs 12.7 s, and has 12 s.
+
+    """
   with_tool(() => {
-    expect run_command("--csv", input: input) == CommandResult { stdout }
+    expect run_command("--csv", input: input) == CommandResult { stdout, stderr }
   })
 }
 
@@ -788,7 +830,7 @@ test "--csv gives a lane's fitted greens" with scenarios {
   })
 }
 
-test "--csv sends queue warnings to standard error" with scenarios {
+test "--csv sends warnings to standard error" with scenarios {
   input = """
     cycle: 80 s
     single-lane Bridge: length 110 m, speed 30 km/h, green 24 s, all-red 15 s
@@ -806,6 +848,8 @@ test "--csv sends queue warnings to standard error" with scenarios {
   stderr = """
     Warning: the outbound queue at Culvert could back into Bridge: it needs 72 m, and has 20 m.
     Warning: the inbound queue at Bridge could back into Culvert: it needs 84 m, and has 20 m.
+    Warning: the inbound all-red at Bridge leaves too little for amber: it needs 16.2 s, and has 15 s.
+    Warning: the outbound all-red at Culvert leaves too little for amber: it needs 10.2 s, and has 10 s.
 
     """
   with_tool(() => {

@@ -49,6 +49,30 @@ pub spec fn all_red_after(road: Road, plan: Plan, at: Int, direction: Direction)
   wrapped(opposing_offset - offset, road.cycle) - road.sites[at].green.get(direction)
 }
 
+// Returns the all-red that a lane really gets, which may be longer than the stated one.
+pub fn Plan.all_red(self, road: Road, at: Size, direction: Direction) -> Int {
+  proved require is_on_the_clock(road, self), is_safe(road, self)
+  proved require at < road.sites.size and road.sites[at].lane is not none
+  claim result == all_red_after(road, self, at, direction)
+  claim road.sites[at].lane is some(lane) and result >= lane.all_red.get(direction)
+
+  offset = @offsets[at].get(direction)
+  green = road.sites[at].green.get(direction)
+  opposing_green = @offsets[at].get(direction.opposite())
+  proof all_red_follows_green(offset, green, opposing_green, road.cycle)
+  (opposing_green - (offset + green) % road.cycle).floor_mod(road.cycle)
+}
+
+proof fn all_red_follows_green(offset: Int, green: Int, opposing: Int, cycle: Int) {
+  spec lag = wrapped(opposing - offset, cycle)
+
+  require cycle > 0, 0 <= green <= lag
+
+  claim wrapped(opposing - wrapped(offset + green, cycle), cycle) == lag - green
+
+  wrap_part(offset + green, opposing, cycle)
+}
+
 // A signal that's `drive` away is green in every tenth in which one of the band's cars reaches it.
 pub spec fn lets_through(
   band: Band,

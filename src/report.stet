@@ -2,7 +2,7 @@
 import unicode
 import ./amber { all_red_needed, leaves_too_little }
 import ./chart
-import ./clock { wrap_part, wrapped }
+import ./clock { wrapped }
 import ./numbers { fixed, fixed_text, short, short_text }
 import ./pinches { pinches_back, pinches_front }
 import ./plans { Plan, all_red_after, has_band, is_green_wave, is_on_the_clock, is_safe }
@@ -49,7 +49,7 @@ pub fn describe(road: Road, plan: Plan) -> Text {
   ]
 
   plan_text = sections.join("\n")
-  lines = warnings(road)
+  lines = warnings(road, plan)
   if lines.is_empty() { plan_text } else { "{plan_text}\n{lines}" }
 }
 
@@ -116,23 +116,8 @@ fn table_row(road: Road, plan: Plan, at: Size, direction: Direction, distance: I
     fixed(green),
     fixed(green_ends),
   ]
-  if site.lane is not none {
-    opposing_green = plan.offsets[at].get(direction.opposite())
-    proof all_red_follows_green(offset, green, opposing_green, road.cycle)
-    row.push(fixed((opposing_green - green_ends).floor_mod(road.cycle)))
-  }
-
+  if site.lane is not none { row.push(fixed(plan.all_red(road, at, direction))) }
   row
-}
-
-proof fn all_red_follows_green(offset: Int, green: Int, opposing: Int, cycle: Int) {
-  spec lag = wrapped(opposing - offset, cycle)
-
-  require cycle > 0, 0 <= green <= lag
-
-  claim wrapped(opposing - wrapped(offset + green, cycle), cycle) == lag - green
-
-  wrap_part(offset + green, opposing, cycle)
 }
 
 spec fn summary_text(road: Road, plan: Plan, direction: Direction) -> [u8] {
@@ -243,20 +228,25 @@ spec fn amber_text(road: Road, plan: Plan, at: Int, direction: Direction) -> [u8
     + " s.\n"
 }
 
-pub fn warnings(road: Road) -> Text {
-  claim result == queue_lines(road, road.sites.size)
+pub fn warnings(road: Road, plan: Plan) -> Text {
+  proved require is_on_the_clock(road, plan), is_safe(road, plan)
+  claim result == warning_lines(road, plan)
 
-  var lines = ""
+  var of_queues = "", of_amber = ""
   for at in 0..road.sites.size {
-    lines += warning(road, at, :outbound)
-    lines += warning(road, at, :inbound)
+    invariant of_queues == queue_lines(road, at) and of_amber == amber_lines(road, plan, at)
+
+    of_queues += queue_warning(road, at, :outbound)
+    of_queues += queue_warning(road, at, :inbound)
+    of_amber += amber_warning(road, plan, at, :outbound)
+    of_amber += amber_warning(road, plan, at, :inbound)
   }
 
-  lines
+  of_queues + of_amber
 }
 
-// Returns no text if there's nothing to warn of.
-fn warning(road: Road, at: Size, direction: Direction) -> Text {
+// Each kind of warning returns no text if there's nothing to warn of.
+fn queue_warning(road: Road, at: Size, direction: Direction) -> Text {
   proved require at < road.sites.size
   claim result == queue_text(road, at, direction)
 
@@ -264,4 +254,14 @@ fn warning(road: Road, at: Size, direction: Direction) -> Text {
   queue = "the {direction.name} queue at {road.sites[overflow.waits_at].name}"
   lengths = "it needs {short(overflow.needed)} m, and has {short(overflow.room)} m"
   "Warning: {queue} could back into {road.sites[at].name}: {lengths}.\n"
+}
+
+fn amber_warning(road: Road, plan: Plan, at: Size, direction: Direction) -> Text {
+  proved require is_on_the_clock(road, plan), is_safe(road, plan), at < road.sites.size
+  claim result == amber_text(road, plan, at, direction)
+
+  shortfall = amber.shortfall(road, plan, at, direction) else return ""
+  all_red = "the {direction.name} all-red at {road.sites[at].name}"
+  times = "it needs {short(shortfall.needed)} s, and has {short(shortfall.all_red)} s"
+  "Warning: {all_red} leaves too little for amber: {times}.\n"
 }
