@@ -21,11 +21,11 @@ cycle: 80 s
 
 signal Mill Lane: green 36 s
 road: length 520 m, speed 50 km/h
-single-lane Bridge: length 110 m, speed 30 km/h, green 24/22 s, all-red 15 s
+single-lane Bridge: length 110 m, speed 30 km/h, green 22/20 s, all-red 17 s
 road: length 460 m, speed 50/45 km/h
 signal Quarry Gate: green 44 s
 road: length 510 m, speed 30 mph
-single-lane Culvert: length 60 m, speed 30 km/h, green 28 s, all-red 10 s
+single-lane Culvert: length 60 m, speed 30 km/h, green 28 s, all-red 11 s
 ```
 
 Give the cycle, and then the sites from one end to the other, with a `road` between each two.
@@ -35,7 +35,7 @@ Give the cycle, and then the sites from one end to the other, with a `road` betw
   the end of a direction's green to the start of the opposing green. **Include any amber in it.** An
   all-red that's too short to drive through the lane is refused, and a plan that leaves
   [too little for amber](#amber) gets a warning.
-- A `speed`, `green`, `red` or `all-red` can be a pair, such as `24/22`. The first is *outbound*, in
+- A `speed`, `green`, `red` or `all-red` can be a pair, such as `22/20`. The first is *outbound*, in
   the order of the file, and the second is *inbound*.
 - A number is digits, then perhaps a point and exactly one digit, and runs from 0.1 to 1000000. Any
   other form, such as `1.200`, `1,200`, `.5` or `+30`, is refused. Speeds are in `km/h` or `mph`.
@@ -51,53 +51,53 @@ Cycle: 80 s. Times are in seconds on the clock that the signals share.
 Signal       Traffic   At (m)  Offset  Green  Green ends  Then all-red
 Mill Lane    outbound       0     0.0   36.0        36.0
 Mill Lane    inbound        0     0.0   36.0        36.0
-Bridge       outbound     520    58.9   24.0         2.9          19.0
-Bridge       inbound      630    21.9   22.0        43.9          15.0
+Bridge       outbound     520    59.9   22.0         1.9          21.0
+Bridge       inbound      630    22.9   20.0        42.9          17.0
 Quarry Gate  outbound    1090    74.2   44.0        38.2
 Quarry Gate  inbound     1090    74.2   44.0        38.2
-Culvert      outbound    1600    57.5   28.0         5.5          14.0
-Culvert      inbound     1660    19.5   28.0        47.5          10.0
+Culvert      outbound    1600    58.0   28.0         6.0          13.0
+Culvert      inbound     1660    19.0   28.0        47.0          11.0
 
                   m   0       20      40      60      0       20      40      60      s
 Mill Lane         0  |./////...\\\\\.#################./////...\\\\\.#################|
-                     |/////      \\\\\                /////      \\\\\                |
-                     |///         \\\\\\            /////         \\\\\\            //|
+                     |////       \\\\\                ////       \\\\\                |
+                     |///          \\\\\            /////          \\\\\            //|
                      |/             \\\\\         /////             \\\\\         ////|
-                     |                \\\\\      /////                \\\\\      /////|
-                     |                 \\\\\\  /////                   \\\\\\  /////  |
+                     |                \\\\\      ////                 \\\\\      //// |
+                     |                  \\\\\  /////                    \\\\\  /////  |
                      |                   \\\\X////                       \\\\X////    |
-                     |                     \XXXX/                          \XXXX/     |
-                     |                    //XXX\\\                        //XXX\\\    |
-Bridge (out)    520  |..######################\\\\\.....######################\\\\\...|
-                     :                /////      \\\\\                /////      \\\\\:
-Bridge (in)     630  |#########..../////#######################..../////##############|
+                     |                     \XXXX                           \XXXX      |
+                     |                    ///XX\\\                        ///XX\\\    |
+Bridge (out)    520  |.#######################\\\\\....#######################\\\\\...|
+                     :                ////       \\\\\                ////       \\\\\:
+Bridge (in)     630  |##########.../////########################.../////##############|
                      |\\\\       /////               \\\\\       /////               \|
                      | \\\\\   /////                   \\\\\   /////                  |
-                     |  \\\\\//////                     \\\\\//////                   |
-                     |    \\XXX//                         \\XXX//                     |
-                     |    //XXX\\                         //XXX\\                     |
-                     |  /////\\\\\                      /////\\\\\                    |
+                     |   \\\\/////                       \\\\/////                    |
+                     |    \\XXX/                          \\XXX/                      |
+                     |    //XX\\\                         //XX\\\                     |
+                     |  ///// \\\\                      ///// \\\\                    |
                      |/////    \\\\\                  /////    \\\\\                  |
 Quarry Gate    1090  |///........\\\\\##############/////........\\\\\##############//|
-                     |//          \\\\\            /////          \\\\\            ///|
+                     |/            \\\\            ////            \\\\            ///|
                      |              \\\\\        /////              \\\\\        /////|
                      |                \\\\\    /////                  \\\\\    /////  |
-                     |                 \\\\\\//////                    \\\\\\//////   |
-                     |                   \\\XX///                        \\\XX///     |
+                     |                  \\\\\/////                      \\\\\/////    |
+                     |                   \\\XX//                         \\\XX//      |
                      |                    /XXXX\                          /XXXX\      |
-                     |                  ////X\\\\\                      ////X\\\\\    |
-                     |                 /////  \\\\\                    /////  \\\\\   |
-Culvert (out)  1600  |...####################...\\\\\....####################...\\\\\.|
-                     :              /////        \\\\\              /////        \\\\\:
+                     |                  /////\\\\\                      /////\\\\\    |
+                     |                 ////    \\\\                    ////    \\\\   |
+Culvert (out)  1600  |...#####################..\\\\\....#####################..\\\\\.|
+                     :              ////          \\\\              ////          \\\\:
 Culvert (in)   1660  |########..../////..#####################..../////..#############|
 
 \ outbound band   / inbound band   X both   . green   # red   : single lane
 
-The outbound band is 12.9 s wide, and passes Mill Lane from 21.5 until 34.4.
+The outbound band is 11.9 s wide, and passes Mill Lane from 22.5 until 34.4.
   Pinched at the front by: Bridge
   Pinched at the back by:  Quarry Gate
 
-The inbound band is 12.8 s wide, and passes Culvert from 29.0 until 41.8.
+The inbound band is 11.8 s wide, and passes Culvert from 29.0 until 40.8.
   Pinched at the front by: Quarry Gate
   Pinched at the back by:  Bridge
 ```
@@ -168,7 +168,7 @@ choice of cycle heeds amber.
 
 ```
 signal Mill Lane: red 44 s
-single-lane Bridge: length 110 m, speed 30 km/h, green at least 20/16 s, all-red 15 s
+single-lane Bridge: length 110 m, speed 30 km/h, green at least 20/16 s, all-red 17 s
 ```
 
 Both forms take a number or a pair, and work with a single cycle or a range.
@@ -178,7 +178,7 @@ A `signal` may give `red` in place of `green`, but not both. Its green is the cy
 A `single-lane` may give `green at least`. The time that its stated greens and all-reds leave over in
 the cycle is rounded down to whole seconds, and shared in proportion to the two stated greens.
 Outbound's part is rounded up to a whole second, and inbound gets the rest. On a cycle of 120 s,
-Bridge has 54 s left over, and gets greens of 50/40 s.
+Bridge has 50 s left over, and gets greens of 48/38 s.
 
 But a green grows only by as many whole seconds as the road beyond can hold, by the rule for queue
 warnings. One whose queue is already warned of doesn't grow, and one whose cars meet no further signal
@@ -198,11 +198,11 @@ cycle: 60 to 120 s
 
 signal Mill Lane: red 44 s
 road: length 520 m, speed 50 km/h
-single-lane Bridge: length 110 m, speed 30 km/h, green at least 20/16 s, all-red 15 s
+single-lane Bridge: length 110 m, speed 30 km/h, green at least 20/16 s, all-red 17 s
 road: length 460 m, speed 50/45 km/h
 signal Quarry Gate: red 36 s
 road: length 510 m, speed 30 mph
-single-lane Culvert: length 60 m, speed 30 km/h, green at least 12 s, all-red 10 s
+single-lane Culvert: length 60 m, speed 30 km/h, green at least 12 s, all-red 11 s
 ```
 
 It tries 60, 65, 70 and so on, never passing 120. `cycle: 60 to 120 s, step 2 s` sets another step.
@@ -214,17 +214,17 @@ Each cycle is solved with its own fitted greens, and listed, with the outbound b
 ```
 Cycle 60 s: too short for Bridge.
 Cycle 65 s: too short for Bridge.
-Cycle 70 s: bands 5.3 and 5.3 s, share 7.5%.
+Cycle 70 s: bands 4.8 and 4.8 s, share 6.8%.
 Cycle 75 s: bands 8.0 and 8.0 s, share 10.6%.
-Cycle 80 s: bands 12.9 and 12.8 s, share 16.0%.
-Cycle 85 s: bands 14.5 and 14.4 s, share 17.0%.
-Cycle 90 s: bands 16.0 and 15.9 s, share 17.7%.
+Cycle 80 s: bands 11.9 and 11.8 s, share 14.8%.
+Cycle 85 s: bands 13.5 and 13.4 s, share 15.8%.
+Cycle 90 s: bands 15.0 and 14.9 s, share 16.6%.
 Cycle 95 s: bands 16.9 and 16.8 s, share 17.7%.
-Cycle 100 s: bands 18.6 and 18.5 s, share 18.5%.
-Cycle 105 s: bands 18.1 and 18.1 s, share 17.2%.
-Cycle 110 s: bands 15.6 and 15.6 s, share 14.1%.
-Cycle 115 s: bands 18.3 and 18.2 s, share 15.8%.
-Cycle 120 s: bands 24.3 and 24.2 s, share 20.2%. Chosen.
+Cycle 100 s: bands 18.1 and 18.0 s, share 18.0%.
+Cycle 105 s: bands 16.6 and 16.6 s, share 15.8%.
+Cycle 110 s: bands 14.1 and 14.1 s, share 12.8%.
+Cycle 115 s: bands 17.8 and 17.7 s, share 15.4%.
+Cycle 120 s: bands 22.8 and 22.7 s, share 18.9%. Chosen.
 ```
 
 A cycle's *share* is the total of the two widths, divided by twice the cycle. The largest share is
@@ -252,12 +252,12 @@ values, and nothing else:
 Signal,Traffic,At (m),Cycle,Offset,Green,Green ends,Then all-red
 Mill Lane,outbound,0,80,0.0,36.0,36.0,
 Mill Lane,inbound,0,80,0.0,36.0,36.0,
-Bridge,outbound,520,80,58.9,24.0,2.9,19.0
-Bridge,inbound,630,80,21.9,22.0,43.9,15.0
+Bridge,outbound,520,80,59.9,22.0,1.9,21.0
+Bridge,inbound,630,80,22.9,20.0,42.9,17.0
 Quarry Gate,outbound,1090,80,74.2,44.0,38.2,
 Quarry Gate,inbound,1090,80,74.2,44.0,38.2,
-Culvert,outbound,1600,80,57.5,28.0,5.5,14.0
-Culvert,inbound,1660,80,19.5,28.0,47.5,10.0
+Culvert,outbound,1600,80,58.0,28.0,6.0,13.0
+Culvert,inbound,1660,80,19.0,28.0,47.0,11.0
 ```
 
 The rows and their figures are the table's, with the cycle added. For a range, they're the chosen

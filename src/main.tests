@@ -905,6 +905,16 @@ test "the help shows the format" with scenarios {
   })
 }
 
+const valley_example: [u8] = embed "../examples/valley.road"
+const range_example: [u8] = embed "../examples/valley-range.road"
+
+test "the examples get no warning" with scenarios {
+  with_tool(() => {
+    expect warnings_of(run_command("", input: valley_example)) == ""
+    expect warnings_of(run_command("", input: range_example)) == ""
+  })
+}
+
 test "a reader that goes away ends the tool with 141" with scenarios {
   with_tool(() => {
     process = start_command(each("in", "in --csv"))
