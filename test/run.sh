@@ -42,7 +42,7 @@ expect_text err 'the output is incomplete'
 sed 's/300 m/150 m/' in | expect_exit 1 sh -c '"$PROGRAM" --csv > /dev/full'
 expect_text err 'No two-way band'
 
-# A warning never changes the exit code, even if it can't be written.
+# With --csv, a warning that can't be written makes the exit code 3.
 cat > close <<ROAD
 cycle: 80 s
 single-lane Bridge: length 110 m, speed 30 km/h, green 24 s, all-red 15 s
@@ -51,8 +51,18 @@ signal Gate: green 60 s
 ROAD
 expect_exit 0 "$PROGRAM" --csv close
 expect_text err 'could back into Bridge'
-expect_exit 0 sh -c '"$PROGRAM" --csv close 2> /dev/full'
+expect_exit 3 sh -c '"$PROGRAM" --csv close 2> /dev/full'
 expect_text out 'Gate,inbound,130,80,'
+expect_exit 3 sh -c '"$PROGRAM" --csv close 2>&-'
+
+# Standard error makes no difference if there's no warning to go there.
+for lost in '2> /dev/full' '2>&-'; do
+  expect_exit 0 sh -c "\"\$PROGRAM\" --csv in $lost"
+  expect_exit 0 sh -c "\"\$PROGRAM\" close $lost"
+  expect_text out 'could back into Bridge'
+  sed 's/300 m/150 m/' in | expect_exit 1 sh -c "\"\$PROGRAM\" --csv $lost"
+  expect_exit 2 sh -c "\"\$PROGRAM\" --csv missing $lost"
+done
 
 expect_exit 2 "$PROGRAM" missing
 expect_text err 'no such file or folder'
