@@ -87,18 +87,25 @@ fn print_answer(scheme: Scheme) -> u8 {
 
 spec fn sent_to_stderr() -> [u8] { Stderr.write.calls.flat_map(call => call.args.bytes) }
 
+spec fn stderr_failed() -> Bool {
+  any Stderr.write(_) returned outcome { outcome is not :done }
+}
+
 // Standard output holds only the rows, so whatever else the planner has to know goes to standard
 // error. If that can't be written, there's nowhere left to say so.
 fn print_csv(scheme: Scheme) -> u8 {
   claim result == 0 or result == 1 or result == 3
-  claim (result == 3) == (io.with_stdout failed)
 
   // It's the same plan that print_answer reports.
   spec found = search.best_cycle(scheme)
+  spec has_warning =
+    found.chosen is some(best) and not report.warning_lines(best.road, best.plan).is_empty()
+  claim (result == 3) == (io.with_stdout failed or (has_warning and stderr_failed()))
   claim if result == 0 {
     found.chosen is some(best)
       and io.printed() == spreadsheet.describe(best.road, best.plan)
       and sent_to_stderr() == report.warning_lines(best.road, best.plan)
+      and not stderr_failed()
   }
 
   claim if result == 1 {
@@ -134,6 +141,9 @@ fn main() -> u8 {
   claim after road_file.parse(_) returned _ { print_answer called or print_csv called }
   claim every print_answer(_) returned exit_code { result == exit_code }
   claim every print_csv(_) returned exit_code { result == exit_code }
+
+  // Nothing that's meant for the planner is lost behind an exit code of 0.
+  claim if result == 0 { not stderr_failed() }
 
   // Bad input is never taken for a plan, or for a road that has no band.
   claim print_answer called or print_csv called or result == 2 or cli.read<Options> failed
