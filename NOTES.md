@@ -11,13 +11,14 @@ None.
 5. I'm told that there's no two-way band when no cycle tried has one in whole tenths, and only then.
 6. The offsets, the chart and the pinching signals that I'm shown all describe the same plan.
 7. Every printed plan warns me of each lane and direction whose green lets in more cars than the road beyond can hold, of each all-red in the table that leaves less than 3 s for amber, and of no other. With `--csv`, the warnings go to standard error.
-8. Fitting heeds only queues. Beyond that, a warning never changes a green, an offset, a band, the choice of cycle, the chart or the exit code.
+8. Fitting heeds only queues. Beyond that, a warning never changes a green, an offset, a band, the choice of cycle or the chart. It changes the exit code only if it can't be written.
 9. Fitting never causes a queue warning, and never lengthens a green whose queue is already warned of.
 10. No cycle tried has a larger share than the chosen one, compared exactly, and no shorter one has as large a share.
 11. The plan is just what I'd get by typing in the chosen cycle and its fitted greens.
 12. With `--csv`, every figure in the rows is the one that the full plan gives for the same file.
 13. With `--csv`, the output reads back as the header and two rows for each site, each with eight fields and the name as I typed it.
 14. A number is read just as I wrote it, as digits and then perhaps a point and exactly one digit, or the file is refused.
+15. With or without `--csv`, exit code 0 means that every warning that's due was written, and no other.
 
 ## Other rules
 The owner has settled these:
@@ -48,4 +49,4 @@ And the rest:
 - Lines end with LF or CR LF. A line with any other line break in the middle, such as a bare CR, is refused, even in a comment.
 - The chart shows two cycles, and each column is one instant. On the open road, a band narrower than a column is drawn one column wide. Distance is only roughly to scale, since every stretch gets a row.
 - The time axis has a label every quarter of a cycle, rounded down to a tenth, or every half if the cycle is over 100,000 s.
-- With `--csv`, the warnings follow the rows, and aren't given if the rows can't be written. If standard error can't be written, the exit code stays as it is.
+- With `--csv`, the warnings follow the rows, and aren't given if the rows can't be written. A warning that can't be written gives exit code 3 and no message, even if standard error is a closed pipe. The rows are then complete.

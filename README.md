@@ -11,7 +11,8 @@ range, and fit the greens to it. With `--csv`, it prints
     tmp/greenwave examples/valley.road
 
 With no file, it reads standard input. It exits with 0 for a plan, 1 if there's no two-way band, 2
-for bad input, and 3 if the answer can't be written. A closed pipe, as with `| head`, ends it with 141.
+for bad input, and 3 if the answer or a warning can't be written. A closed pipe on standard output, as
+with `| head`, ends it with 141.
 
 ## Describing a road
 
@@ -267,10 +268,10 @@ A name that holds a comma or a double quote goes inside double quotes, with each
 quotes doubled. Nothing else is quoted or changed. A spreadsheet may take a name such as `=A1` or
 `3-4` for a formula or a date, so import that column as text.
 
-**Any [warnings](#warnings) go to standard error, so they aren't in the saved file,** and
-the exit code is still 0. If there's no two-way band, standard output is empty, the "No two-way band"
-message goes to standard error, and the exit code is 1. Bad input, and output that can't be written,
-are reported as they are without the option.
+**Any [warnings](#warnings) go to standard error, so they aren't in the saved file.** The exit code
+is still 0, or 3 if a warning can't be written. If there's no two-way band, standard output is empty,
+the "No two-way band" message goes to standard error, and the exit code is 1. Bad input, and output
+that can't be written, are reported as they are without the option.
 
 ## What's proved, and what's tested
 
@@ -321,7 +322,8 @@ Proved of the plan, for every road that's accepted:
 Proved of what's printed:
 
 - Once the command line has been accepted, the command returns 2 unless it has read a road. For a
-  road, it returns 3 just when writing the answer to standard output fails.
+  road, it returns 3 just when writing the answer to standard output fails, or with `--csv`, writing
+  a warning to standard error.
 - Otherwise, without `--csv`, it returns 0, and has printed any list of cycles, the report of the
   chosen plan and nothing else. Or it returns 1, and has printed any list and that there's no two-way
   band, and no cycle tried has one in whole tenths of a second.
@@ -344,10 +346,9 @@ Proved of what's printed:
 
 Proved of `--csv`, unless it returns 2 or 3 as above:
 
-- If a cycle tried has a two-way band, it prints just the header and the chosen plan's rows, sends
-  that plan's warnings to standard error, and returns 0. If none has, it prints nothing, sends the
-  "No two-way band" message to standard error, and returns 1. **If standard error can't be written,
-  the warnings or the message are lost,** and the exit code doesn't show it.
+- If a cycle tried has a two-way band, it prints just the header and the chosen plan's rows, writes
+  just that plan's warnings to standard error, and returns 0. If none has, it prints nothing, sends
+  the "No two-way band" message to standard error, and returns 1, even if that message is lost.
 - Each row has the cells of the same row of the full plan's table, digit for digit, and the cycle as
   the heading writes it. A field is quoted just when it holds a comma or a double quote.
 - The text reads back as the header and two rows for each site, each with eight fields and the

@@ -41,8 +41,8 @@ import ./spreadsheet
 // With --csv, standard output holds the plan's table as comma-separated values, and nothing else.
 // Any warnings go to standard error, as does the message that there's no two-way band.
 //
-// Exits with 1 if there's no two-way band, 2 for bad input, and 3 if the answer can't be written.
-// A closed pipe ends it with 141.
+// Exits with 1 if there's no two-way band, 2 for bad input, and 3 if the answer or a warning can't
+// be written. A closed pipe on standard output ends it with 141.
 data Options {
   file: cli.FileOrDash?,
   csv: Bool,  // print just the table, for a spreadsheet
@@ -92,7 +92,7 @@ spec fn stderr_failed() -> Bool {
 }
 
 // Standard output holds only the rows, so whatever else the planner has to know goes to standard
-// error. If that can't be written, there's nowhere left to say so.
+// error. If that can't be written, only the exit code is left to say so.
 fn print_csv(scheme: Scheme) -> u8 {
   claim result == 0 or result == 1 or result == 3
 
@@ -118,8 +118,9 @@ fn print_csv(scheme: Scheme) -> u8 {
   }
 
   exit_code = print(spreadsheet.describe(best.road, best.plan), 0)
-  if exit_code == 0 { _ = Stderr.write(report.warnings(best.road, best.plan)) }
-  exit_code
+  warnings = report.warnings(best.road, best.plan)
+  if exit_code != 0 or warnings.is_empty() { return exit_code }
+  if Stderr.write(warnings) is :done { 0 } else { 3 }
 }
 
 fn main() -> u8 {
