@@ -181,7 +181,10 @@ spec fn warnings_text(road: Road, plan: Plan) -> [u8] {
 }
 
 pub spec fn warning_lines(road: Road, plan: Plan) -> [u8] {
-  queue_lines(road, road.sites.size) + amber_lines(road, plan, road.sites.size)
+  queue_lines(road, road.sites.size)
+    + amber_lines(road, plan, road.sites.size)
+    + band_text(plan, :outbound)
+    + band_text(plan, :inbound)
 }
 
 // The queue warnings about the first `count` sites.
@@ -226,6 +229,13 @@ spec fn amber_text(road: Road, plan: Plan, at: Int, direction: Direction) -> [u8
     + " s, and has "
     + short_text(all_red_after(road, plan, at, direction))
     + " s.\n"
+}
+
+// A band that's under 2 s is warned of.
+spec fn band_text(plan: Plan, direction: Direction) -> [u8] {
+  width = plan.bands.get(direction).width
+  if width >= 20 { return [] }
+  "Warning: the " + direction.name + " band is only " + fixed_text(width) + " s wide.\n"
 }
 
 pub fn warnings(road: Road, plan: Plan) -> Text {

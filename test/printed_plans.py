@@ -186,6 +186,12 @@ def amber_warnings(sites, rows):
                 )
 
 
+def band_warnings(widths):
+    for direction, width in zip(DIRECTIONS, widths):
+        if width < 2:
+            yield f"Warning: the {direction} band is only {written(width)} s wide.\n"
+
+
 def check_road(count, cycle, new_link, new_lane):
     """Returns whether the road has a two-way band."""
     text, sites, links = make_road(count, cycle, new_link, new_lane)
@@ -234,7 +240,9 @@ def check_road(count, cycle, new_link, new_lane):
         assert (front, back) == (set(summary[5].split(", ")), set(summary[6].split(", ")))
 
     # Nothing else follows the last band's summary.
-    warnings = "".join([*queue_warnings(sites, links), *amber_warnings(sites, rows)])
+    warnings = "".join(
+        [*queue_warnings(sites, links), *amber_warnings(sites, rows), *band_warnings(widths)]
+    )
     assert run.stdout[summary.end() :] == (warnings and "\n" + warnings), text
 
     check_chart(Chart(run.stdout, cycle, widths, rows[-1][0]), sites, links, rows, fronts)
