@@ -10,7 +10,7 @@ None.
 4. With the plan's cycle and greens, no other safe offsets give a wider two-way band, with the offsets and the bands' edges in whole tenths of a second.
 5. I'm told that there's no two-way band when no cycle tried has one in whole tenths, and only then.
 6. The offsets, the chart and the pinching signals that I'm shown all describe the same plan.
-7. Every printed plan warns me of each lane and direction whose green lets in more cars than the road beyond can hold, of each all-red in the table that leaves less than 3 s for amber, and of no other. With `--csv`, the warnings go to standard error.
+7. Every printed plan warns me of each lane and direction whose green lets in more cars than the road beyond can hold, of each all-red in the table that leaves less than 3 s for amber, of each band that's under 2 s, and of no other. With `--csv`, the warnings go to standard error.
 8. Fitting heeds only queues. Beyond that, a warning never changes a green, an offset, a band, the choice of cycle or the chart. It changes the exit code only if it can't be written.
 9. Fitting never causes a queue warning, and never lengthens a green whose queue is already warned of.
 10. No cycle tried has a larger share than the chosen one, compared exactly, and no shorter one has as large a share.

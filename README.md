@@ -3,8 +3,8 @@
 Chooses the offsets for temporary traffic signals that share a cycle, so that the widest band of cars
 can drive the road in both directions without stopping. It prints the offsets, a chart of time
 against distance, and the signals that pinch each band. It [warns](#warnings) if a queue could back
-into a single lane, or an all-red leaves too little for amber. It can also choose the cycle from a
-range, and fit the greens to it. With `--csv`, it prints
+into a single lane, an all-red leaves too little for amber, or a band is too narrow to keep to. It can
+also choose the cycle from a range, and fit the greens to it. With `--csv`, it prints
 [just the settings, for a spreadsheet](#settings-for-a-spreadsheet).
 
     stet build -o tmp/greenwave
@@ -116,9 +116,9 @@ band is never overstated. The bands take no account of queues or acceleration.
 
 ## Warnings
 
-A plan ends with any warnings, in one block. Queues come first, and then amber. Each kind follows the
-order of the file, outbound before inbound. They change nothing else in the plan, and the exit code
-is still 0.
+A plan ends with any warnings, in one block. Queues come first, then amber, then bands. Each kind
+follows the order of the file, outbound before inbound. They change nothing else in the plan, and the
+exit code is still 0.
 
 ### Queues
 
@@ -164,6 +164,18 @@ that's slower than the stated speed.
 To end the warning, state an `all-red` of at least what it needs. A longer cycle may not do it, since
 spare time goes to fitted greens, or to whichever all-red suits the bands. Neither fitting nor the
 choice of cycle heeds amber.
+
+### Narrow bands
+
+No driver could keep to a band that's under 2 s wide, so each such band of the printed plan gets a
+warning:
+
+```
+Warning: the outbound band is only 0.1 s wide.
+```
+
+Try another cycle, longer greens or other speeds. In a range, the largest share is chosen even if one
+of its bands is that narrow, so look down the list for a cycle that suits both directions.
 
 ## Fitted greens
 
@@ -342,6 +354,7 @@ Proved of what's printed:
   traffic keeps to those figures.
 - Next comes a warning for each `Then all-red` that's shorter than its driving time, rounded up, plus
   3 s, and for no other. An all-red that's stated as at least that long never gets one.
+- Last comes a warning for each band that's under 2 s wide, and for no other.
 - The warnings have the right names, figures and order. With none, nothing is added.
 
 Proved of `--csv`, unless it returns 2 or 3 as above:

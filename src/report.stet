@@ -15,6 +15,9 @@ pub const no_band = """
 
   """
 
+// No driver could keep to a band that's narrower than this.
+const usable_width = 20  // tenths of a second
+
 const clock_note = "Times are in seconds on the clock that the signals share."
 
 const headings: List<Text> = [
@@ -252,7 +255,7 @@ pub fn warnings(road: Road, plan: Plan) -> Text {
     of_amber += amber_warning(road, plan, at, :inbound)
   }
 
-  of_queues + of_amber
+  of_queues + of_amber + band_warning(plan, :outbound) + band_warning(plan, :inbound)
 }
 
 // Each kind of warning returns no text if there's nothing to warn of.
@@ -274,4 +277,13 @@ fn amber_warning(road: Road, plan: Plan, at: Size, direction: Direction) -> Text
   all_red = "the {direction.name} all-red at {road.sites[at].name}"
   times = "it needs {short(shortfall.needed)} s, and has {short(shortfall.all_red)} s"
   "Warning: {all_red} leaves too little for amber: {times}.\n"
+}
+
+fn band_warning(plan: Plan, direction: Direction) -> Text {
+  proved require plan.bands.get(direction).width > 0
+  claim result == band_text(plan, direction)
+
+  width = plan.bands.get(direction).width
+  if width >= usable_width { return "" }
+  "Warning: the {direction.name} band is only {fixed(width)} s wide.\n"
 }
