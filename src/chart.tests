@@ -130,3 +130,43 @@ test "every row marks a band just when its cars are there" (even: EvenRoad) {
     }
   }
 }
+
+// A column stands for 2.8 to 4.7 s here, so times like these often fall between two.
+type Brief = Int where 1 <= it <= 50
+
+fn seconds(tenths: Int) -> Text { "{tenths / 10}.{tenths % 10}" }
+
+test "no row is always red, or never red, without a line that says so" (
+  cycle: Cycle,
+  reds: [Brief; 2],
+  greens: [Brief; 2],
+  meters: Brief,
+) {
+  green = "green {seconds(greens[0])}/{seconds(greens[1])} s"
+  road = road_of("""
+    cycle: {seconds(cycle)} s
+    signal A: red {seconds(reds[0])}/{seconds(reds[1])} s
+    road: length {meters} m, speed 36 km/h
+    single-lane B: length 9 m, speed 36 km/h, {green}, all-red 4 s
+    """)
+  plan = solver.solve(road) else panic("expected a two-way band")
+  chart = draw(road, plan)
+
+  var notes = ""
+  for at, site in road.sites {
+    shares_a_row = at == 0 and reds[0] == reds[1]
+    for side, direction in Direction.all {
+      if shares_a_row and side == 1 { continue }
+      label = if shares_a_row { "A" } else { "{site.name} ({["out", "in"][side]})" }
+      starts = seconds(plan.offsets[at].get(direction))
+      ends = seconds((plan.offsets[at].get(direction) + site.green.get(direction)) % cycle)
+      match cells_of(chart, label).count("#") {
+        64 => notes += "Too short to draw: the green at {label}, from {starts} until {ends}.\n"
+        0 => notes += "Too short to draw: the red at {label}, from {ends} until {starts}.\n"
+        else => {}
+      }
+    }
+  }
+
+  expect chart.cut_text(": single lane\n").1 == notes
+}

@@ -39,17 +39,21 @@ def stretch(length, slowest, fastest):
     return fields, Stretch(length, [length / (speed * METERS_PER_SECOND[unit]) for speed in speeds])
 
 
-def make_road(count, cycle, new_link, new_lane):
+def make_road(count, cycle, new_link, new_lane, is_brief):
+    """If `is_brief`, lanes get greens, and other signals reds, of about a column of the chart."""
     lines, sites, links = [f"cycle: {written(cycle)} s"], [], []
     for at in range(count):
         if at > 0:
             fields, link = new_link()
             lines.append(f"road: {fields}")
             links.append(link)
-        green = [between(cycle / 5, cycle / 3) for _ in DIRECTIONS]
+        shortest, longest = (2 * TENTH, cycle / 20) if is_brief else (cycle / 5, cycle / 3)
+        green = [between(shortest, longest) for _ in DIRECTIONS]
         if rng.random() < 0.25:
             green[1] = green[0]
         if rng.random() < 0.5:
+            if is_brief:
+                green = [cycle - red for red in green]
             lines.append(f"signal S{at}: green {written(*green)} s")
             sites.append((green, NO_LANE, None))
         else:
@@ -92,6 +96,7 @@ class Chart:
         self.instants = [column * self.cycle // 32 % self.cycle for column in range(64)]
         self.first_column = lines[1].index("|") + 1
         self.axis, self.rows = lines[0], deque(lines[1:])
+        self.notes = deque(output.split("\n\n")[3].splitlines()[1:])
 
     def check_axis(self):
         labels = re.finditer(r"[\d.]+", self.axis)
@@ -118,6 +123,11 @@ class Chart:
         assert label[:-1] == name and Fraction(label[-1]) == distance, label
         is_green = self.columns_during(int(offset * 10), int(green * 10))
         assert [cell != "#" for cell in cells] == is_green, label
+        if len(set(is_green)) == 1:
+            times = [written(offset), written((offset + green) * 10 % self.cycle * TENTH)]
+            color, (start, end) = ("red", times[::-1]) if is_green[0] else ("green", times)
+            note = f"Too short to draw: the {color} at {' '.join(name)}, from {start} until {end}."
+            assert self.notes and self.notes.popleft() == note, note
         for side, front in enumerate(fronts):
             width = 0 if front is None else self.widths[side]
             assert marked[side] == self.columns_during((front or 0) * 10, width), label
@@ -153,7 +163,7 @@ def check_chart(chart, sites, links, table, fronts):
         if lane is not NO_LANE:
             chart.check_stretch(lane, [outbound, inbound], True)
         chart.check_signal([f"S{at}", "(in)"], *table[2 * at + 1][:3], [None, inbound])
-    assert not chart.rows
+    assert not chart.rows and not chart.notes
 
 
 def short(number):
@@ -192,9 +202,9 @@ def band_warnings(widths):
             yield f"Warning: the {direction} band is only {written(width)} s wide.\n"
 
 
-def check_road(count, cycle, new_link, new_lane):
+def check_road(count, cycle, new_link, new_lane, is_brief=False):
     """Returns whether the road has a two-way band."""
-    text, sites, links = make_road(count, cycle, new_link, new_lane)
+    text, sites, links = make_road(count, cycle, new_link, new_lane, is_brief)
     run = subprocess.run([os.environ["PROGRAM"]], input=text, capture_output=True, text=True)
     check_csv(text, run.returncode, run.stdout, run.stderr)
     if run.stdout.startswith("No two-way band"):
@@ -300,3 +310,16 @@ assert check_road(
     lambda: stretch(TENTH, 20, 70),
     lambda: stretch(between(10, 70), 20, 40),
 )
+
+# Greens and reds that may fall between two columns.
+found = [
+    check_road(
+        rng.randint(1, 5),
+        between(90, 400),
+        lambda: stretch(between(50, 900), 20, 70),
+        lambda: stretch(between(10, 70), 20, 40),
+        is_brief=True,
+    )
+    for _ in range(300)
+]
+assert found.count(True) > 100
