@@ -19,6 +19,7 @@ None.
 13. With `--csv`, the output reads back as the header and two rows for each site, each with eight fields and the name as I typed it.
 14. A number is read just as I wrote it, as digits and then perhaps a point and exactly one digit, or the file is refused.
 15. With or without `--csv`, exit code 0 means that every warning that's due was written, and no other.
+16. No chart shows a signal as never green, or never red, without saying so.
 
 ## Other rules
 The owner has settled these:
@@ -48,5 +49,6 @@ And the rest:
 - Sites need different names, with no colon, `#` or control character. Case counts, but the way that an accent was typed doesn't. `#` starts a comment. A `road` may have a name, which is ignored.
 - Lines end with LF or CR LF. A line with any other line break in the middle, such as a bare CR, is refused, even in a comment.
 - The chart shows two cycles, and each column is one instant. On the open road, a band narrower than a column is drawn one column wide. Distance is only roughly to scale, since every stretch gets a row.
+- A `Too short to draw` line is part of the chart and not a warning, so `--csv` doesn't give it. At a lane, a row's red is all of the cycle but its own green.
 - The time axis has a label every quarter of a cycle, rounded down to a tenth, or every half if the cycle is over 100,000 s.
 - With `--csv`, the warnings follow the rows, and aren't given if the rows can't be written. A warning that can't be written gives exit code 3 and no message, even if standard error is a closed pipe. The rows are then complete.

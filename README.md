@@ -110,6 +110,13 @@ greens alone often widens nothing,** since another signal or the other direction
 as much. Above, 2 s more of either green at Bridge leaves both bands as they are. You may have to
 lengthen several greens or move a site, so run the plan again after each change.
 
+Each column of the chart is one instant, so a short green or red can fall between two, and its row
+then looks always red, or never red. Each such row gets a line directly under the legend:
+
+```
+Too short to draw: the green at Pass (in), from 192.0 until 202.0.
+```
+
 The two bands have the largest possible total, shared as evenly as the greens allow. Driving times
 are exact fractions. Offsets and the edges of bands are whole tenths of a second, rounded so that a
 band is never overstated. The bands take no account of queues or acceleration.
@@ -382,8 +389,9 @@ Only tested:
 - That a file with the chosen cycle and greens typed in prints the same plan, since that depends on
   reading it. A script fits the greens of drawn roads a second at a time, types in every cycle, and
   compares the whole answer.
-- What the chart draws. A script works out every row and axis label afresh, in exact fractions, on
-  roads of up to 2,000 sites, and allows for no error.
+- What the chart draws, and its lines for a green or a red that's too short to draw. A script works
+  out every row, axis label and such line afresh, in exact fractions, on roads of up to 2,000 sites,
+  and allows for no error.
 - The layout of the table. The same script reads every column back from the built program's output.
 - That other CSV readers agree. Stet's csv library reads back generated names. Python's reads back
   the rows for every road and range that the scripts draw, and they're compared with the full plan's.

@@ -2,9 +2,9 @@
 //
 // Each column shows a single instant, so two things that take turns never seem to overlap.
 import unicode
-import ./numbers { short }
+import ./numbers { fixed, short }
 import ./plans { Plan, is_on_the_clock }
-import ./road { Both, Direction, Fraction, Road, Stretch, Tenths }
+import ./road { Both, Direction, Fraction, Road, Span, Stretch, Tenths }
 import ./travel
 
 const columns_per_cycle = 32
@@ -20,7 +20,7 @@ type Column = Int where 0 <= it < columns
 type Scene = signal(Light) | lane | open_road
 
 // The directions that a signal faces share its green.
-data Light { offset: Int, green: Tenths, facing: List<Direction> }
+data Light { offset: Span, green: Tenths, facing: List<Direction> }
 
 // `below` leads to the next row, unless that's at the same place.
 data Row { name: Text = "", distance: Text = "", scene: Scene, below: Step? }
@@ -45,7 +45,7 @@ pub fn draw(road: Road, plan: Plan) -> Text {
   downward = travel.clock_times(rows.map(row => row.below?.time(:outbound)), road.cycle)
   upward = travel.clock_times(rows.reversed().map(row => row.below?.time(:inbound)), road.cycle)
 
-  var lines: List<List<Text>> = [["", "m", canvas.time_axis()]]
+  var lines: List<List<Text>> = [["", "m", canvas.time_axis()]], notes = ""
   for at, row in rows {
     fronts = Both {
       outbound: plan.bands.outbound.start + downward[at],
@@ -53,9 +53,10 @@ pub fn draw(road: Road, plan: Plan) -> Text {
     }
 
     lines.push([row.name, row.distance, canvas.cells(row.scene, fronts)])
+    if row.scene is :signal(light) { notes += canvas.note(row.name, light) }
   }
 
-  "{unicode.format_table(lines, [:left, :right, :left])}\n{legend}\n"
+  "{unicode.format_table(lines, [:left, :right, :left])}\n{legend}\n{notes}"
 }
 
 fn lay_out(road: Road, plan: Plan) -> List<Row> {
@@ -132,6 +133,28 @@ fn Canvas.is_during(self, column: Column, start: Int, duration: Int) -> Bool {
   (@instant(column) - start % @cycle).floor_mod(@cycle) < duration
 }
 
+fn Canvas.is_green(self, column: Column, light: Light) -> Bool {
+  @is_during(column, light.offset, light.green)
+}
+
+// Returns a line for a green or a red that falls in no column, and no text if both are drawn.
+fn Canvas.note(self, label: Str, light: Light) -> Text {
+  var has_green = false, has_red = false
+  for column in 0..columns {
+    if @is_green(column, light) { has_green = true } else { has_red = true }
+  }
+
+  if has_green and has_red { return "" }
+  ends = (light.offset + light.green) % @cycle
+  (color, from, until) = if has_red {
+    ("green", light.offset, ends)
+  } else {
+    ("red", ends, light.offset)
+  }
+
+  "Too short to draw: the {color} at {label}, from {fixed(from)} until {fixed(until)}.\n"
+}
+
 table band_mark(outbound: Bool, inbound: Bool) -> Str? {
   true  | true  => "X"
   true  | false => `\`
@@ -161,11 +184,10 @@ fn Canvas.cells(self, scene: Scene, fronts: Both<Int>) -> Text {
 
 fn Canvas.signal_cells(self, light: Light, fronts: Both<Int>) -> Text {
   framed("|", column => {
-    is_green = @is_during(column, light.offset, light.green)
     band_mark(
       light.facing.has(:outbound) and @is_during(column, fronts.outbound, @widths.outbound),
       light.facing.has(:inbound) and @is_during(column, fronts.inbound, @widths.inbound),
-    ) else if is_green { "." } else { "#" }
+    ) else if @is_green(column, light) { "." } else { "#" }
   })
 }
 
