@@ -378,8 +378,8 @@ Proved of `--csv`, unless it returns 2 or 3 as above:
 It's also proved that no input makes the command crash or loop forever, in its own code or in the
 libraries that it calls. That doesn't cover running out of memory or waiting for input that never
 ends, and it doesn't say how long a road takes to solve. That grows with the square of the number of
-sites: 1,000 take well under a second, and 10,000 a few seconds. A range takes that long for each
-of its cycles, so 1,000 cycles on 1,000 sites take about ten seconds.
+sites: 1,000 take well under a second, but allow about ten seconds for 10,000 lanes. A range solves
+each of its cycles, so 1,000 cycles on 1,000 sites take about ten seconds too.
 
 Only tested:
 
