@@ -55,7 +55,8 @@ pub proof fn a_car_on_amber_gets_out(
   }
 
   if road.sites[at].lane is not none {
-    prove opposing - (green + 1) >= all_red_after(road, plan, at, direction) by { cases direction }
+    // The plan's whole all-red lies between the two.
+    prove opposing - (green + 1) >= all_red_after(road, plan, at, direction)
   }
 }
 

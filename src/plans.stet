@@ -59,18 +59,7 @@ pub fn Plan.all_red(self, road: Road, at: Size, direction: Direction) -> Int {
   offset = @offsets[at].get(direction)
   green = road.sites[at].green.get(direction)
   opposing_green = @offsets[at].get(direction.opposite())
-  proof all_red_follows_green(offset, green, opposing_green, road.cycle)
   (opposing_green - (offset + green) % road.cycle).floor_mod(road.cycle)
-}
-
-proof fn all_red_follows_green(offset: Int, green: Int, opposing: Int, cycle: Int) {
-  spec lag = wrapped(opposing - offset, cycle)
-
-  require cycle > 0, 0 <= green <= lag
-
-  claim wrapped(opposing - wrapped(offset + green, cycle), cycle) == lag - green
-
-  wrap_part(offset + green, opposing, cycle)
 }
 
 // A signal that's `drive` away is green in every tenth in which one of the band's cars reaches it.
@@ -219,7 +208,6 @@ pub proof fn a_car_arrives_in_every_tenth(band: Band, drive: ExactTime, time: In
   if time > band.start + rounded_down(drive) {
     // The car sets off inside the band, and arrives just as the tenth begins.
     prove band.start * drive.denominator <= departure.numerator
-    prove departure.numerator < (band.start + band.width) * drive.denominator
     spec arrival = travel.sum(departure, drive)
     prove arrival.numerator == time * arrival.denominator
   }
