@@ -1,18 +1,18 @@
 # greenwave
 
-Chooses the offsets for temporary traffic signals that share a cycle, so that the widest band of cars
-can drive the road in both directions without stopping. It prints the offsets, a chart of time
+Chooses the offsets for temporary traffic signals that share a cycle, so that the widest band of
+cars can drive the road in both directions without stopping. It prints the offsets, a chart of time
 against distance, and the signals that pinch each band. It [warns](#warnings) if a queue could back
-into a single lane, an all-red leaves too little for amber, or a band is too narrow to keep to. It can
-also choose the cycle from a range, and fit the greens to it. With `--csv`, it prints
-[just the settings, for a spreadsheet](#settings-for-a-spreadsheet).
+into a single lane, an all-red leaves too little for amber, or a band is too narrow to keep to. It
+can also choose the cycle from a range, and fit the greens to it. With `--csv`, it prints [just the
+settings, for a spreadsheet](#settings-for-a-spreadsheet).
 
     stet build -o tmp/greenwave
     tmp/greenwave examples/valley.road
 
 With no file, it reads standard input. It exits with 0 for a plan, 1 if there's no two-way band, 2
-for bad input, and 3 if the answer or a warning can't be written. A closed pipe on standard output, as
-with `| head`, ends it with 141.
+for bad input, and 3 if the answer or a warning can't be written. A closed pipe on standard output,
+as with `| head`, ends it with 141.
 
 ## Describing a road
 
@@ -201,10 +201,10 @@ Outbound's part is rounded up to a whole second, and inbound gets the rest. On a
 Bridge has 50 s left over, and gets greens of 48/38 s.
 
 But a green grows only by as many whole seconds as the road beyond can hold, by the rule for queue
-warnings. One whose queue is already warned of doesn't grow, and one whose cars meet no further signal
-has no such limit. Seconds that one green can't take go to the other, within its own limit. Whatever
-remains lengthens the all-reds. **A fitted green can fill the road beyond,** which leaves no margin for
-long vehicles. Where you need one, give an ordinary `green`.
+warnings. One whose queue is already warned of doesn't grow, and one whose cars meet no further
+signal has no such limit. Seconds that one green can't take go to the other, within its own limit.
+Whatever remains lengthens the all-reds. **A fitted green can fill the road beyond,** which leaves
+no margin for long vehicles. Where you need one, give an ordinary `green`.
 
 `at least` is refused at a `signal`, and `red` at a `single-lane`.
 
