@@ -1,8 +1,8 @@
 // Writes the plan's table as comma-separated values.
 import ./numbers { short, short_text }
 import ./plans { Plan, is_on_the_clock, is_safe }
-import ./report
 import ./road { Road }
+import ./timing_table
 
 part proofs/spreadsheet
 
@@ -29,12 +29,12 @@ fn rows(road: Road, plan: Plan) -> List<List<Text>> {
   claim result[0]
     == ["Signal", "Traffic", "At (m)", "Cycle", "Offset", "Green", "Green ends", "Then all-red"]
   claim every at in 1..result.size {
-    repeats(result[at], report.table_cells(road, plan)[at], road.cycle)
+    repeats(result[at], timing_table.cells(road, plan)[at], road.cycle)
   }
 
   cycle = short(road.cycle)
   var found = List<List<Text>>()
-  for at, cells in report.table_cells(road, plan) {
+  for at, cells in timing_table.cells(road, plan) {
     found.push(with_cycle(cells, if at == 0 { "Cycle" } else { cycle }))
   }
 
