@@ -1,13 +1,12 @@
 // Writes a plan out for the planner.
 import unicode
 import ./amber { all_red_needed, leaves_too_little }
+import ./band_summary
 import ./chart
-import ./clock { wrapped }
 import ./numbers { fixed, fixed_text, short, short_text }
-import ./pinches { pinches_back, pinches_front }
-import ./plans { Plan, all_red_after, has_band, is_green_wave, is_on_the_clock, is_safe }
+import ./plans { Plan, all_red_after, is_green_wave, is_on_the_clock, is_safe }
 import ./queues { cars_let_in, could_back_into, next_site, queue_length, room_beyond }
-import ./road { Direction, Road }
+import ./road { Direction, Road, name_of }
 import ./timing_table
 
 pub const no_band = """
@@ -33,76 +32,22 @@ pub fn describe(road: Road, plan: Plan) -> Text {
       + "\n"
       + chart.draw(road, plan)
       + "\n"
-      + summary_text(road, plan, :outbound)
+      + band_summary.summary_text(road, plan, :outbound)
       + "\n"
-      + summary_text(road, plan, :inbound)
+      + band_summary.summary_text(road, plan, :inbound)
       + warnings_text(road, plan)
 
   sections = [
     "Cycle: {short(road.cycle)} s. {clock_note}\n",
     unicode.format_table(timing_table.cells(road, plan), timing_table.alignments),
     chart.draw(road, plan),
-    band_summary(road, plan, :outbound),
-    band_summary(road, plan, :inbound),
+    band_summary.describe(road, plan, :outbound),
+    band_summary.describe(road, plan, :inbound),
   ]
 
   plan_text = sections.join("\n")
   lines = warnings(road, plan)
   if lines.is_empty() { plan_text } else { "{plan_text}\n{lines}" }
-}
-
-spec fn summary_text(road: Road, plan: Plan, direction: Direction) -> [u8] {
-  band = plan.bands.get(direction)
-  first = road.sites[if direction is :outbound { 0 } else { road.sites.size - 1 }]
-  sites = range_list(0, road.sites.size)
-  front = sites.filter(at => pinches_front(road, plan, direction, at))
-  back = sites.filter(at => pinches_back(road, plan, direction, at))
-  "The "
-    + direction.name
-    + " band is "
-    + fixed_text(band.width)
-    + " s wide, and passes "
-    + first.name
-    + " from "
-    + fixed_text(band.start)
-    + " until "
-    + fixed_text(wrapped(band.start + band.width, road.cycle))
-    + ".\n  Pinched at the front by: "
-    + names_text(road, front)
-    + "\n  Pinched at the back by:  "
-    + names_text(road, back)
-    + "\n"
-}
-
-fn band_summary(road: Road, plan: Plan, direction: Direction) -> Text {
-  proved require is_on_the_clock(road, plan), has_band(road, plan, direction)
-  claim result == summary_text(road, plan, direction)
-
-  band = plan.bands.get(direction)
-  times = "from {fixed(band.start)} until {fixed((band.start + band.width) % road.cycle)}"
-  first = road.first_site(direction).name
-  pinched = pinches.find(road, plan, direction)
-  """
-    The {direction.name} band is {fixed(band.width)} s wide, and passes {first} {times}.
-      Pinched at the front by: {names(road, pinched.front)}
-      Pinched at the back by:  {names(road, pinched.back)}
-
-    """
-}
-
-spec fn names_text(road: Road, sites: [Int]) -> [u8] {
-  sites.map(at => name_of(road, at)).join(", ")
-}
-
-spec fn name_of(road: Road, at: Int) -> [u8] {
-  if 0 <= at < road.sites.size { road.sites[at].name } else { [] }
-}
-
-fn names(road: Road, sites: [Size]) -> Text {
-  proved require every at in sites { at < road.sites.size }
-  claim result == names_text(road, sites)
-
-  sites.map(at => road.sites[at].name).join(", ")
 }
 
 // The warnings come after an empty line. If there are none, there's no empty line either.

@@ -126,6 +126,10 @@ pub fn Road.first_site(self, direction: Direction) -> read Site {
   }
 }
 
+pub spec fn name_of(road: Road, at: Int) -> [u8] {
+  if 0 <= at < road.sites.size { road.sites[at].name } else { [] }
+}
+
 // A signal stands beyond the links and lanes before its site. An inbound one is beyond its own
 // site's lane too.
 pub spec fn position(road: Road, at: Int, direction: Direction) -> Int {
