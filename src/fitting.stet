@@ -125,8 +125,8 @@ spec fn can_grow(scheme: Scheme, at: Int, direction: Direction, seconds: Int) ->
 
 // What those rules mean for the planner.
 
-// No green that was asked for is shortened, and no lane's all-reds change. A green that gets a
-// warning is just as it was stated, on the same roads, so the warning isn't due to fitting.
+// No green that was asked for is shortened, and no lane's all-reds change. A green whose queue is
+// warned of is just as it was stated, on the same roads, so no queue warning is due to fitting.
 pub proof fn fitting_does_no_harm(road: Road, scheme: Scheme, at: Size, direction: Direction) {
   require is_fitted(road, scheme), at < road.sites.size
 

@@ -12,6 +12,13 @@ import ./road_file { Mistake }
 import ./scheme { Scheme }
 import ./search
 import ./spreadsheet
+import ./warnings
+
+const no_band = """
+  No two-way band: no safe offsets let cars through in both directions without stopping.
+  Try another cycle, longer greens or other speeds.
+
+  """
 
 // Finds the signal offsets that give the widest green band in both directions along a road.
 //
@@ -76,12 +83,12 @@ fn print_answer(scheme: Scheme) -> u8 {
   }
 
   claim if result == 1 {
-    found.chosen is none and io.printed() == cycle_list.list_text(scheme, found) + report.no_band
+    found.chosen is none and io.printed() == cycle_list.list_text(scheme, found) + no_band
   }
 
   findings = search.best_cycle(scheme)
   list = cycle_list.describe(scheme, findings)
-  best = findings.chosen else return print(list + report.no_band, 1)
+  best = findings.chosen else return print(list + no_band, 1)
   print(list + report.describe(best.road, best.plan), 0)
 }
 
@@ -99,28 +106,28 @@ fn print_csv(scheme: Scheme) -> u8 {
   // It's the same plan that print_answer reports.
   spec found = search.best_cycle(scheme)
   spec has_warning =
-    found.chosen is some(best) and not report.warning_lines(best.road, best.plan).is_empty()
+    found.chosen is some(best) and not warnings.due_text(best.road, best.plan).is_empty()
   claim (result == 3) == (io.with_stdout failed or (has_warning and stderr_failed()))
   claim if result == 0 {
     found.chosen is some(best)
       and io.printed() == spreadsheet.describe(best.road, best.plan)
-      and sent_to_stderr() == report.warning_lines(best.road, best.plan)
+      and sent_to_stderr() == warnings.due_text(best.road, best.plan)
       and not stderr_failed()
   }
 
   claim if result == 1 {
-    found.chosen is none and io.printed() == "" and sent_to_stderr() == report.no_band
+    found.chosen is none and io.printed() == "" and sent_to_stderr() == no_band
   }
 
   best = search.best_cycle(scheme).chosen else {
-    _ = Stderr.write(report.no_band)
+    _ = Stderr.write(no_band)
     return 1
   }
 
   exit_code = print(spreadsheet.describe(best.road, best.plan), 0)
-  warnings = report.warnings(best.road, best.plan)
-  if exit_code != 0 or warnings.is_empty() { return exit_code }
-  if Stderr.write(warnings) is :done { 0 } else { 3 }
+  lines = warnings.describe(best.road, best.plan)
+  if exit_code != 0 or lines.is_empty() { return exit_code }
+  if Stderr.write(lines) is :done { 0 } else { 3 }
 }
 
 fn main() -> u8 {

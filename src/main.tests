@@ -783,7 +783,7 @@ test "a road with no two-way band gets no warnings" with scenarios {
     single-lane Culvert: length 60 m, speed 30 km/h, green 10 s, all-red 30 s
     """
   with_tool(() => {
-    expect run_command("", input: input) == CommandResult { exit_code: 1, stdout: report.no_band }
+    expect run_command("", input: input) == CommandResult { exit_code: 1, stdout: no_band }
   })
 }
 
@@ -997,10 +997,10 @@ test "--csv says on standard error that there's no two-way band" with scenarios 
     road: length 150 m, speed 36 km/h
     signal B: green 10 s
     """
-  no_band = CommandResult { exit_code: 1, stderr: report.no_band }
+  expected = CommandResult { exit_code: 1, stderr: no_band }
   with_tool(() => {
-    expect run_command("--csv", input: single) == no_band
-    expect run_command("--csv", input: range) == no_band
+    expect run_command("--csv", input: single) == expected
+    expect run_command("--csv", input: range) == expected
   })
 }
 
