@@ -1,15 +1,12 @@
 // These tests run the real main on a simulated machine.
 import server/scenarios { CommandResult, run_command, start_command, write_file }
-
-const two_sites = """
-  cycle: 60 s
-  signal Gate: green 30 s
-  road: length 150 m, speed 36 km/h
-  single-lane Bridge: length 50 m, speed 36 km/h, green 20/18 s, all-red 6 s
-  """
+import ./end_to_end/roads {
+  gate_and_bridge, lanes_with_no_band, tight_valley, tight_valley_range, two_lanes, two_signals,
+  valley, valley_range,
+}
 
 fn with_tool(scene: fn()) {
-  scenarios.run(main, autostart: false, files: [("in", two_sites)], scene)
+  scenarios.run(main, autostart: false, files: [("in", gate_and_bridge)], scene)
 }
 
 test "prints the plan for a file or for standard input" with scenarios {
@@ -66,18 +63,13 @@ test "prints the plan for a file or for standard input" with scenarios {
     """
   with_tool(() => {
     expect run_command("in") == CommandResult { stdout: expected }
-    expect run_command("", input: two_sites) == CommandResult { stdout: expected }
-    expect run_command("-", input: two_sites) == CommandResult { stdout: expected }
+    expect run_command("", input: gate_and_bridge) == CommandResult { stdout: expected }
+    expect run_command("-", input: gate_and_bridge) == CommandResult { stdout: expected }
   })
 }
 
 test "warns of a queue that could back into a lane, after the whole plan" with scenarios {
-  input = """
-    cycle: 80 s
-    single-lane Bridge: length 110 m, speed 30 km/h, green 24 s, all-red 15 s
-    road: length 20 m, speed 30 km/h
-    single-lane Culvert: length 60 m, speed 30 km/h, green 28 s, all-red 10 s
-    """
+  input = two_lanes(gap: 20)
   stdout = """
     Cycle: 80 s. Times are in seconds on the clock that the signals share.
 
@@ -146,12 +138,7 @@ fn ending_of(plan: CommandResult) -> Text {
 }
 
 test "an exact fit in one direction leaves the warning in the other" with scenarios {
-  input = """
-    cycle: 80 s
-    single-lane Bridge: length 110 m, speed 30 km/h, green 24 s, all-red 15 s
-    road: length 72 m, speed 30 km/h
-    single-lane Culvert: length 60 m, speed 30 km/h, green 28 s, all-red 10 s
-    """
+  input = two_lanes(gap: 72)
   ending = """
     The outbound band is 8.6 s wide, and passes Bridge from 0.0 until 8.6.
       Pinched at the front by: Bridge
@@ -170,12 +157,7 @@ test "an exact fit in one direction leaves the warning in the other" with scenar
 }
 
 test "a road that holds both queues gets no warning of either" with scenarios {
-  input = """
-    cycle: 80 s
-    single-lane Bridge: length 110 m, speed 30 km/h, green 24 s, all-red 15 s
-    road: length 84 m, speed 30 km/h
-    single-lane Culvert: length 60 m, speed 30 km/h, green 28 s, all-red 10 s
-    """
+  input = two_lanes(gap: 84)
   ending = """
     The outbound band is 7.7 s wide, and passes Bridge from 16.3 until 24.0.
       Pinched at the front by: Culvert
@@ -334,14 +316,8 @@ test "each direction's driving time is rounded up, and an exact fit for amber is
   with_tool(() => { expect ending_of(run_command("", input: input)) == ending })
 }
 
-const narrow_bands = """
-  cycle: 60 s
-  signal A: green 15.1 s
-  road: length 150 m, speed 36 km/h
-  signal B: green 15.1 s
-  """
-
 test "warns of each band that no driver could keep to, with or without --csv" with scenarios {
+  input = two_signals(green: "15.1")
   stdout = """
     Signal,Traffic,At (m),Cycle,Offset,Green,Green ends,Then all-red
     A,outbound,0,60,0.0,15.1,15.1,
@@ -356,19 +332,20 @@ test "warns of each band that no driver could keep to, with or without --csv" wi
 
     """
   with_tool(() => {
-    expect warnings_of(run_command("", input: narrow_bands)) == stderr
-    expect run_command("--csv", input: narrow_bands) == CommandResult { stdout, stderr }
+    expect warnings_of(run_command("", input: input)) == stderr
+    expect run_command("--csv", input: input) == CommandResult { stdout, stderr }
   })
 }
 
 test "only the chosen cycle's bands are warned of, and a width keeps its tenths" with scenarios {
+  // The bands are 1 s wide on a cycle of 60 s, and 16 s wide on one of 30 s.
+  only_narrow = two_signals(green: "16", cycle: "60 to 60 s")
+  also_wide = two_signals(green: "16", cycle: "30 to 60 s, step 30 s")
   with_tool(() => {
-    // The bands are 1 s wide on a cycle of 60 s, and 16 s wide on one of 30 s.
-    input = narrow_bands.replace("15.1", "16")
-    expect warnings_of(run_command("", input: input.replace("60 s", "60 to 60 s")))
+    expect warnings_of(run_command("", input: only_narrow))
       == "Warning: the outbound band is only 1.0 s wide.\n"
         + "Warning: the inbound band is only 1.0 s wide.\n"
-    expect warnings_of(run_command("", input: input.replace("60 s", "30 to 60 s, step 30 s"))) == ""
+    expect warnings_of(run_command("", input: also_wide)) == ""
   })
 }
 
@@ -505,17 +482,6 @@ test "greens are fitted to a single cycle, which gets no list" with scenarios {
   })
 }
 
-const valley = """
-  cycle: 60 to 120 s
-  signal Mill Lane: red 44 s
-  road: length 520 m, speed 50 km/h
-  single-lane Bridge: length 110 m, speed 30 km/h, green at least 20/16 s, all-red 15 s
-  road: length 460 m, speed 50/45 km/h
-  signal Quarry Gate: red 36 s
-  road: length 510 m, speed 30 mph
-  single-lane Culvert: length 60 m, speed 30 km/h, green at least 12 s, all-red 10 s
-  """
-
 test "lists the cycles, and then prints the plan that typing in the chosen one gives"
     with scenarios {
   typed_in = """
@@ -573,7 +539,7 @@ test "lists the cycles, and then prints the plan that typing in the chosen one g
 
     """
   with_tool(() => {
-    write_file("valley.road", valley)
+    write_file("valley.road", tight_valley_range("60 to 120 s"))
     answer = run_command("valley.road")
     expect without_chart(answer) == list + plan
     expect answer.stdout == list + run_command("", input: typed_in).stdout
@@ -581,7 +547,7 @@ test "lists the cycles, and then prints the plan that typing in the chosen one g
 }
 
 test "shares that print the same are still told apart" with scenarios {
-  input = valley.replace("60 to 120", "85 to 97")
+  input = tight_valley_range("85 to 97 s")
   expected = """
     Cycle 85 s: bands 14.5 and 14.4 s, share 17.0%.
     Cycle 90 s: bands 16.0 and 15.9 s, share 17.7%.
@@ -699,12 +665,7 @@ test "of two cycles with the same share, the shorter is chosen" with scenarios {
 }
 
 test "a range with no two-way band still gets its list" with scenarios {
-  input = """
-    cycle: 75 to 85 s
-    single-lane Bridge: length 110 m, speed 30 km/h, green 10 s, all-red 30 s
-    road: length 20 m, speed 30 km/h
-    single-lane Culvert: length 60 m, speed 30 km/h, green 10 s, all-red 30 s
-    """
+  input = lanes_with_no_band("75 to 85 s")
   stdout = """
     Cycle 75 s: too short for Bridge.
     Cycle 80 s: no two-way band.
@@ -759,12 +720,7 @@ test "a range that holds one cycle gets a list, which writes it as the heading d
 }
 
 test "says so if there's no two-way band" with scenarios {
-  input = """
-    cycle: 60 s
-    signal A: green 15 s
-    road: length 150 m, speed 36 km/h
-    signal B: green 15 s
-    """
+  input = two_signals(green: "15")
   stdout = """
     No two-way band: no safe offsets let cars through in both directions without stopping.
     Try another cycle, longer greens or other speeds.
@@ -776,12 +732,7 @@ test "says so if there's no two-way band" with scenarios {
 }
 
 test "a road with no two-way band gets no warnings" with scenarios {
-  input = """
-    cycle: 80 s
-    single-lane Bridge: length 110 m, speed 30 km/h, green 10 s, all-red 30 s
-    road: length 20 m, speed 30 km/h
-    single-lane Culvert: length 60 m, speed 30 km/h, green 10 s, all-red 30 s
-    """
+  input = lanes_with_no_band("80 s")
   with_tool(() => {
     expect run_command("", input: input) == CommandResult { exit_code: 1, stdout: no_band }
   })
@@ -796,7 +747,7 @@ test "bad input gets a message and no plan" with scenarios {
     expect run_command("x") == refusal("\"x\": no such file or folder")
     expect run_command("") == refusal("there's no signal or single-lane")
     expect run_command("", input: [0xff]) == refusal("the input isn't UTF-8 text")
-    expect run_command("", input: two_sites.replace("all-red 6", "all-red 4.9")) == refusal(
+    expect run_command("", input: gate_and_bridge.replace("all-red 6", "all-red 4.9")) == refusal(
       "line 4: the outbound all-red at Bridge has to be at least 5 s, "
         + "or the last car is still in the lane"
     )
@@ -844,16 +795,7 @@ test "a refused range gets no list" with scenarios {
 }
 
 test "--csv prints just the table, and may come before the file" with scenarios {
-  road = """
-    cycle: 80 s
-    signal Mill Lane: green 36 s
-    road: length 520 m, speed 50 km/h
-    single-lane Bridge: length 110 m, speed 30 km/h, green 24/22 s, all-red 15 s
-    road: length 460 m, speed 50/45 km/h
-    signal Quarry Gate: green 44 s
-    road: length 510 m, speed 30 mph
-    single-lane Culvert: length 60 m, speed 30 km/h, green 28 s, all-red 10 s
-    """
+  road = tight_valley()
   stdout = """
     Signal,Traffic,At (m),Cycle,Offset,Green,Green ends,Then all-red
     Mill Lane,outbound,0,80,0.0,36.0,36.0,
@@ -878,16 +820,7 @@ test "--csv prints just the table, and may come before the file" with scenarios 
 }
 
 test "--csv gives the chosen cycle's rows and no list, and may follow the file" with scenarios {
-  road = """
-    cycle: 60 to 110 s
-    signal Mill Lane: red 44 s
-    road: length 520 m, speed 50 km/h
-    single-lane Bridge: length 110 m, speed 30 km/h, green at least 20/16 s, all-red 15 s
-    road: length 460 m, speed 50/45 km/h
-    signal Quarry Gate: red 36 s
-    road: length 510 m, speed 30 mph
-    single-lane Culvert: length 60 m, speed 30 km/h, green at least 12 s, all-red 10 s
-    """
+  road = tight_valley_range("60 to 110 s")
   stdout = """
     Signal,Traffic,At (m),Cycle,Offset,Green,Green ends,Then all-red
     Mill Lane,outbound,0,100,0.0,56.0,56.0,
@@ -958,12 +891,7 @@ test "--csv gives a lane's fitted greens" with scenarios {
 }
 
 test "--csv sends warnings to standard error" with scenarios {
-  input = """
-    cycle: 80 s
-    single-lane Bridge: length 110 m, speed 30 km/h, green 24 s, all-red 15 s
-    road: length 20 m, speed 30 km/h
-    single-lane Culvert: length 60 m, speed 30 km/h, green 28 s, all-red 10 s
-    """
+  input = two_lanes(gap: 20)
   stdout = """
     Signal,Traffic,At (m),Cycle,Offset,Green,Green ends,Then all-red
     Bridge,outbound,0,80,0.0,24.0,24.0,17.0
@@ -985,18 +913,8 @@ test "--csv sends warnings to standard error" with scenarios {
 }
 
 test "--csv says on standard error that there's no two-way band" with scenarios {
-  single = """
-    cycle: 60 s
-    signal A: green 15 s
-    road: length 150 m, speed 36 km/h
-    signal B: green 15 s
-    """
-  range = """
-    cycle: 50 to 70 s, step 10 s
-    signal A: green 10 s
-    road: length 150 m, speed 36 km/h
-    signal B: green 10 s
-    """
+  single = two_signals(green: "15")
+  range = two_signals(green: "10", cycle: "50 to 70 s, step 10 s")
   expected = CommandResult { exit_code: 1, stderr: no_band }
   with_tool(() => {
     expect run_command("--csv", input: single) == expected
@@ -1032,13 +950,10 @@ test "the help shows the format" with scenarios {
   })
 }
 
-const valley_example: [u8] = embed "../examples/valley.road"
-const range_example: [u8] = embed "../examples/valley-range.road"
-
 test "the examples get no warning" with scenarios {
   with_tool(() => {
-    expect warnings_of(run_command("", input: valley_example)) == ""
-    expect warnings_of(run_command("", input: range_example)) == ""
+    expect warnings_of(run_command("", input: valley())) == ""
+    expect warnings_of(run_command("", input: valley_range())) == ""
   })
 }
 

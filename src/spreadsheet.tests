@@ -1,4 +1,5 @@
 import csv
+import ./end_to_end/roads { gate_and_bridge }
 import ./helpers { road_of }
 import ./solver { solve }
 
@@ -8,13 +9,7 @@ fn sheet_of(text: Str) -> Text {
 }
 
 test "a row has the cycle, and a plain signal's last field is empty" {
-  text = """
-    cycle: 60 s
-    signal Gate: green 30 s
-    road: length 150 m, speed 36 km/h
-    single-lane Bridge: length 50 m, speed 36 km/h, green 20/18 s, all-red 6 s
-    """
-  expect sheet_of(text) == """
+  expect sheet_of(gate_and_bridge) == """
     Signal,Traffic,At (m),Cycle,Offset,Green,Green ends,Then all-red
     Gate,outbound,0,60,0.0,30.0,30.0,
     Gate,inbound,0,60,0.0,30.0,30.0,
