@@ -1,15 +1,19 @@
-// These tests run the real main on a simulated machine.
+// These tests run the real main on a simulated machine, as do those in end_to_end/.
 import server/scenarios { CommandResult, run_command, start_command, write_file }
+import ./end_to_end/answers { ending_of, no_band_message, refusal, warnings_of, without_chart }
 import ./end_to_end/roads {
   gate_and_bridge, lanes_with_no_band, tight_valley, tight_valley_range, two_lanes, two_signals,
   valley, valley_range,
 }
 
-fn with_tool(scene: fn()) {
+with scenarios
+
+// Runs the scene on a machine that has the tool, and a road in the file "in".
+pub fn with_tool(scene: fn()) {
   scenarios.run(main, autostart: false, files: [("in", gate_and_bridge)], scene)
 }
 
-test "prints the plan for a file or for standard input" with scenarios {
+test "prints the plan for a file or for standard input" {
   expected = """
     Cycle: 60 s. Times are in seconds on the clock that the signals share.
 
@@ -68,215 +72,7 @@ test "prints the plan for a file or for standard input" with scenarios {
   })
 }
 
-test "warns of a queue that could back into a lane, after the whole plan" with scenarios {
-  input = two_lanes(gap: 20)
-  stdout = """
-    Cycle: 80 s. Times are in seconds on the clock that the signals share.
-
-    Signal   Traffic   At (m)  Offset  Green  Green ends  Then all-red
-    Bridge   outbound       0     0.0   24.0        24.0          17.0
-    Bridge   inbound      110    41.0   24.0        65.0          15.0
-    Culvert  outbound     130     2.5   28.0        30.5          10.0
-    Culvert  inbound      190    40.5   28.0        68.5          14.0
-
-                     m   0       20      40      60      0       20      40      60      s
-    Bridge (out)     0  |\\\\\\\\\\\\....######################\\\\\\\\\\\\....######################|
-                        : \\\\\\\\\\\\                  //////  \\\\\\\\\\\\                  ////// :
-                        : \\\\\\\\\\\\                  //////  \\\\\\\\\\\\                  ////// :
-                        : \\\\\\\\\\\\                  //////  \\\\\\\\\\\\                  ////// :
-                        :  \\\\\\\\\\\\                //////    \\\\\\\\\\\\                //////  :
-                        :  \\\\\\\\\\\\                //////    \\\\\\\\\\\\                //////  :
-                        :  \\\\\\\\\\\\                //////    \\\\\\\\\\\\                //////  :
-                        :   \\\\\\\\\\\\               /////      \\\\\\\\\\\\               /////   :
-                        :   \\\\\\\\\\\\              //////      \\\\\\\\\\\\              //////   :
-                        :   \\\\\\\\\\\\              //////      \\\\\\\\\\\\              //////   :
-                        :    \\\\\\\\\\\\             /////        \\\\\\\\\\\\             /////    :
-                        :    \\\\\\\\\\\\            //////        \\\\\\\\\\\\            //////    :
-                        :    \\\\\\\\\\\\            //////        \\\\\\\\\\\\            //////    :
-                        :     \\\\\\\\\\\\           /////          \\\\\\\\\\\\           /////     :
-                        :     \\\\\\\\\\\\          //////          \\\\\\\\\\\\          //////     :
-                        :     \\\\\\\\\\\\          //////          \\\\\\\\\\\\          //////     :
-    Bridge (in)    110  |#################..../////#######################..../////######|
-                        |      \\\\\\\\\\\\        //////            \\\\\\\\\\\\        //////      |
-                        |      \\\\\\\\\\\\        //////            \\\\\\\\\\\\        //////      |
-    Culvert (out)  130  |#......\\\\\\\\\\\\####################......\\\\\\\\\\\\###################|
-                        :       \\\\\\\\\\\\      //////              \\\\\\\\\\\\      //////       :
-                        :       \\\\\\\\\\\\      //////              \\\\\\\\\\\\      //////       :
-                        :        \\\\\\\\\\\\     //////               \\\\\\\\\\\\     //////       :
-                        :        \\\\\\\\\\\\    //////                \\\\\\\\\\\\    //////        :
-                        :        \\\\\\\\\\\\    //////                \\\\\\\\\\\\    //////        :
-                        :         \\\\\\\\\\\\   //////                 \\\\\\\\\\\\   //////        :
-                        :         \\\\\\\\\\\\  //////                  \\\\\\\\\\\\  //////         :
-                        :         \\\\\\\\\\\\  //////                  \\\\\\\\\\\\  //////         :
-    Culvert (in)   190  |#################//////.....#####################//////.....####|
-
-    \\ outbound band   / inbound band   X both   . green   # red   : single lane
-
-    The outbound band is 14.9 s wide, and passes Bridge from 0.0 until 14.9.
-      Pinched at the front by: Bridge
-      Pinched at the back by:  Culvert
-
-    The inbound band is 14.9 s wide, and passes Culvert from 40.5 until 55.4.
-      Pinched at the front by: Culvert
-      Pinched at the back by:  Bridge
-
-    Warning: the outbound queue at Culvert could back into Bridge: it needs 72 m, and has 20 m.
-    Warning: the inbound queue at Bridge could back into Culvert: it needs 84 m, and has 20 m.
-    Warning: the inbound all-red at Bridge leaves too little for amber: it needs 16.2 s, and has 15 s.
-    Warning: the outbound all-red at Culvert leaves too little for amber: it needs 10.2 s, and has 10 s.
-
-    """
-  with_tool(() => {
-    expect run_command("", input: input) == CommandResult { stdout }
-  })
-}
-
-// Returns what follows the chart and its legend.
-fn ending_of(plan: CommandResult) -> Text {
-  expect plan.exit_code == 0 and plan.stderr == ""
-  plan.stdout.cut_text(": single lane\n\n").1 else panic("expected the chart's legend")
-}
-
-test "an exact fit in one direction leaves the warning in the other" with scenarios {
-  input = two_lanes(gap: 72)
-  ending = """
-    The outbound band is 8.6 s wide, and passes Bridge from 0.0 until 8.6.
-      Pinched at the front by: Bridge
-      Pinched at the back by:  Culvert
-
-    The inbound band is 8.6 s wide, and passes Culvert from 40.5 until 49.1.
-      Pinched at the front by: Culvert
-      Pinched at the back by:  Bridge
-
-    Warning: the inbound queue at Bridge could back into Culvert: it needs 84 m, and has 72 m.
-    Warning: the inbound all-red at Bridge leaves too little for amber: it needs 16.2 s, and has 15 s.
-    Warning: the outbound all-red at Culvert leaves too little for amber: it needs 10.2 s, and has 10 s.
-
-    """
-  with_tool(() => { expect ending_of(run_command("", input: input)) == ending })
-}
-
-test "a road that holds both queues gets no warning of either" with scenarios {
-  input = two_lanes(gap: 84)
-  ending = """
-    The outbound band is 7.7 s wide, and passes Bridge from 16.3 until 24.0.
-      Pinched at the front by: Culvert
-      Pinched at the back by:  Bridge
-
-    The inbound band is 7.7 s wide, and passes Culvert from 21.8 until 29.5.
-      Pinched at the front by: Bridge
-      Pinched at the back by:  Culvert
-
-    Warning: the outbound all-red at Bridge leaves too little for amber: it needs 16.2 s, and has 15 s.
-    Warning: the inbound all-red at Culvert leaves too little for amber: it needs 10.2 s, and has 10 s.
-
-    """
-  with_tool(() => { expect ending_of(run_command("", input: input)) == ending })
-}
-
-test "a part of a car counts as a whole one, in a queue at a plain signal too" with scenarios {
-  input = """
-    cycle: 80 s
-    single-lane Bridge: length 110 m, speed 30 km/h, green 24.1/20 s, all-red 15 s
-    road: length 77.9 m, speed 30 km/h
-    signal Quarry Gate: green 60 s
-    """
-  ending = """
-    The outbound band is 24.1 s wide, and passes Bridge from 0.0 until 24.1.
-      Pinched at the front by: Bridge
-      Pinched at the back by:  Bridge
-
-    The inbound band is 19.9 s wide, and passes Quarry Gate from 32.8 until 52.7.
-      Pinched at the front by: Bridge
-      Pinched at the back by:  Bridge
-
-    Warning: the outbound queue at Quarry Gate could back into Bridge: it needs 78 m, and has 77.9 m.
-
-    """
-  with_tool(() => { expect ending_of(run_command("", input: input)) == ending })
-}
-
-test "each direction is checked with its own green and its own road" with scenarios {
-  input = """
-    cycle: 90 s
-    signal Mill Lane: green 70 s
-    road: length 65.5 m, speed 20 mph
-    single-lane Bridge: length 40 m, speed 30 km/h, green 30/21 s, all-red 8 s
-    road: length 50 m, speed 20 mph
-    signal School: green 70 s
-    """
-  ending = """
-    The outbound band is 29.9 s wide, and passes Mill Lane from 30.5 until 60.4.
-      Pinched at the front by: Bridge
-      Pinched at the back by:  Bridge
-
-    The inbound band is 20.9 s wide, and passes School from 81.8 until 12.7.
-      Pinched at the front by: Bridge
-      Pinched at the back by:  Bridge
-
-    Warning: the outbound queue at School could back into Bridge: it needs 90 m, and has 50 m.
-    Warning: the inbound queue at Mill Lane could back into Bridge: it needs 66 m, and has 65.5 m.
-
-    """
-  with_tool(() => {
-    write_file("works.road", input)
-    expect ending_of(run_command("works.road")) == ending
-  })
-}
-
-test "warnings are in the order of the lanes, and outbound comes first" with scenarios {
-  input = """
-    cycle: 120 s
-    single-lane West: length 30 m, speed 30 km/h, green 50 s, all-red 6 s
-    road: length 40 m, speed 40 km/h
-    single-lane Middle: length 30 m, speed 30 km/h, green 48/52 s, all-red 6 s
-    road: length 30.5 m, speed 40 km/h
-    single-lane East: length 30 m, speed 30 km/h, green 45 s, all-red 6 s
-    """
-  ending = """
-    The outbound band is 40.4 s wide, and passes West from 0.0 until 40.4.
-      Pinched at the front by: West
-      Pinched at the back by:  East
-
-    The inbound band is 40.4 s wide, and passes East from 60.0 until 100.4.
-      Pinched at the front by: East
-      Pinched at the back by:  West
-
-    Warning: the outbound queue at Middle could back into West: it needs 150 m, and has 40 m.
-    Warning: the outbound queue at East could back into Middle: it needs 144 m, and has 30.5 m.
-    Warning: the inbound queue at West could back into Middle: it needs 156 m, and has 40 m.
-    Warning: the inbound queue at Middle could back into East: it needs 138 m, and has 30.5 m.
-    Warning: the inbound all-red at West leaves too little for amber: it needs 6.6 s, and has 6 s.
-    Warning: the outbound all-red at East leaves too little for amber: it needs 6.6 s, and has 6 s.
-
-    """
-  with_tool(() => { expect ending_of(run_command("", input: input)) == ending })
-}
-
-test "cars that leave a plain signal get no warning, and no empty line is added" with scenarios {
-  input = """
-    cycle: 60 s
-    signal A: green 30 s
-    road: length 5 m, speed 30 km/h
-    signal B: green 30 s
-    """
-  ending = """
-    The outbound band is 29.4 s wide, and passes A from 0.0 until 29.4.
-      Pinched at the front by: A
-      Pinched at the back by:  B
-
-    The inbound band is 29.4 s wide, and passes B from 0.0 until 29.4.
-      Pinched at the front by: B
-      Pinched at the back by:  A
-
-    """
-  with_tool(() => { expect ending_of(run_command("", input: input)) == ending })
-}
-
-// Returns the block of warnings that ends a plan, which is empty if there are none.
-fn warnings_of(plan: CommandResult) -> Text { ending_of(plan).split_text("\n\n").get(2) else "" }
-
-test "warns of an all-red that leaves no room for amber" with scenarios {
+test "warns of an all-red that leaves no room for amber" {
   input = """
     cycle: 60 s
     single-lane Bridge: length 100 m, speed 36 km/h, green 20 s, all-red 10 s
@@ -295,8 +91,7 @@ test "warns of an all-red that leaves no room for amber" with scenarios {
   })
 }
 
-test "each direction's driving time is rounded up, and an exact fit for amber is enough"
-    with scenarios {
+test "each direction's driving time is rounded up, and an exact fit for amber is enough" {
   input = """
     cycle: 66 s
     single-lane Bridge: length 100 m, speed 36/35 km/h, green 20/19.8 s, all-red 13/13.2 s
@@ -316,7 +111,7 @@ test "each direction's driving time is rounded up, and an exact fit for amber is
   with_tool(() => { expect ending_of(run_command("", input: input)) == ending })
 }
 
-test "warns of each band that no driver could keep to, with or without --csv" with scenarios {
+test "warns of each band that no driver could keep to, with or without --csv" {
   input = two_signals(green: "15.1")
   stdout = """
     Signal,Traffic,At (m),Cycle,Offset,Green,Green ends,Then all-red
@@ -337,7 +132,7 @@ test "warns of each band that no driver could keep to, with or without --csv" wi
   })
 }
 
-test "only the chosen cycle's bands are warned of, and a width keeps its tenths" with scenarios {
+test "only the chosen cycle's bands are warned of, and a width keeps its tenths" {
   // The bands are 1 s wide on a cycle of 60 s, and 16 s wide on one of 30 s.
   only_narrow = two_signals(green: "16", cycle: "60 to 60 s")
   also_wide = two_signals(green: "16", cycle: "30 to 60 s, step 30 s")
@@ -349,7 +144,7 @@ test "only the chosen cycle's bands are warned of, and a width keeps its tenths"
   })
 }
 
-test "queues come first, then amber and then bands, and a band of 2 s is enough" with scenarios {
+test "queues come first, then amber and then bands, and a band of 2 s is enough" {
   input = """
     cycle: 80 s
     single-lane Bridge: length 180 m, speed 36 km/h, green 10/30 s, all-red 20 s
@@ -380,7 +175,7 @@ test "queues come first, then amber and then bands, and a band of 2 s is enough"
   })
 }
 
-test "a green that the chart misses is given under the legend" with scenarios {
+test "a green that the chart misses is given under the legend" {
   input = """
     cycle: 360 s
     single-lane Pass: length 1200 m, speed 30 km/h, green 34/10 s, all-red 150 s
@@ -409,7 +204,7 @@ test "a green that the chart misses is given under the legend" with scenarios {
   })
 }
 
-test "a red that the chart misses is given in the same way" with scenarios {
+test "a red that the chart misses is given in the same way" {
   stdout = """
     Cycle: 120 s. Times are in seconds on the clock that the signals share.
 
@@ -438,13 +233,7 @@ test "a red that the chart misses is given in the same way" with scenarios {
   })
 }
 
-// Returns all that's printed but the chart and its legend.
-fn without_chart(plan: CommandResult) -> Text {
-  (before, _) = plan.stdout.cut_text("  m   0 ")
-  before.trim_end() + "\n\n" + ending_of(plan)
-}
-
-test "greens are fitted to a single cycle, which gets no list" with scenarios {
+test "greens are fitted to a single cycle, which gets no list" {
   input = """
     cycle: 90.5 s
     signal School: red 30/25.5 s
@@ -482,8 +271,7 @@ test "greens are fitted to a single cycle, which gets no list" with scenarios {
   })
 }
 
-test "lists the cycles, and then prints the plan that typing in the chosen one gives"
-    with scenarios {
+test "lists the cycles, and then prints the plan that typing in the chosen one gives" {
   typed_in = """
     cycle: 120 s
     signal Mill Lane: green 76 s
@@ -546,7 +334,7 @@ test "lists the cycles, and then prints the plan that typing in the chosen one g
   })
 }
 
-test "shares that print the same are still told apart" with scenarios {
+test "shares that print the same are still told apart" {
   input = tight_valley_range("85 to 97 s")
   expected = """
     Cycle 85 s: bands 14.5 and 14.4 s, share 17.0%.
@@ -584,7 +372,7 @@ test "shares that print the same are still told apart" with scenarios {
   })
 }
 
-test "fitting stops short of a new warning, and leaves one that was there" with scenarios {
+test "fitting stops short of a new warning, and leaves one that was there" {
   input = """
     cycle: 90 to 120 s, step 10 s
     single-lane Bridge: length 110 m, speed 30 km/h, green at least 15 s, all-red 15 s
@@ -628,7 +416,7 @@ test "fitting stops short of a new warning, and leaves one that was there" with 
   })
 }
 
-test "of two cycles with the same share, the shorter is chosen" with scenarios {
+test "of two cycles with the same share, the shorter is chosen" {
   input = """
     cycle: 40 to 120 s, step 20 s
     signal West: red 40 s
@@ -664,7 +452,7 @@ test "of two cycles with the same share, the shorter is chosen" with scenarios {
   })
 }
 
-test "a range with no two-way band still gets its list" with scenarios {
+test "a range with no two-way band still gets its list" {
   input = lanes_with_no_band("75 to 85 s")
   stdout = """
     Cycle 75 s: too short for Bridge.
@@ -680,7 +468,7 @@ test "a range with no two-way band still gets its list" with scenarios {
   })
 }
 
-test "a range that holds only one cycle gets a list of one line" with scenarios {
+test "a range that holds only one cycle gets a list of one line" {
   stdout = """
     Cycle 80 s: bands 50.0 and 50.0 s, share 62.5%. Chosen.
     
@@ -710,8 +498,7 @@ test "a range that holds only one cycle gets a list of one line" with scenarios 
   })
 }
 
-test "a range that holds one cycle gets a list, which writes it as the heading does"
-    with scenarios {
+test "a range that holds one cycle gets a list, which writes it as the heading does" {
   input = "cycle: 80.5 to 80.5 s\nsignal A: green 0.1/40 s"
   start = "Cycle 80.5 s: bands 0.1 and 40.0 s, share 24.9%. Chosen.\n\nCycle: 80.5 s. Times"
   with_tool(() => {
@@ -719,30 +506,14 @@ test "a range that holds one cycle gets a list, which writes it as the heading d
   })
 }
 
-test "says so if there's no two-way band" with scenarios {
+test "says so if there's no two-way band" {
   input = two_signals(green: "15")
-  stdout = """
-    No two-way band: no safe offsets let cars through in both directions without stopping.
-    Try another cycle, longer greens or other speeds.
-
-    """
   with_tool(() => {
-    expect run_command("", input: input) == CommandResult { exit_code: 1, stdout }
+    expect run_command("", input: input) == CommandResult { exit_code: 1, stdout: no_band_message }
   })
 }
 
-test "a road with no two-way band gets no warnings" with scenarios {
-  input = lanes_with_no_band("80 s")
-  with_tool(() => {
-    expect run_command("", input: input) == CommandResult { exit_code: 1, stdout: no_band }
-  })
-}
-
-fn refusal(message: Str) -> CommandResult {
-  CommandResult { exit_code: 2, stderr: "greenwave: {message}\n" }
-}
-
-test "bad input gets a message and no plan" with scenarios {
+test "bad input gets a message and no plan" {
   with_tool(() => {
     expect run_command("x") == refusal("\"x\": no such file or folder")
     expect run_command("") == refusal("there's no signal or single-lane")
@@ -754,7 +525,7 @@ test "bad input gets a message and no plan" with scenarios {
   })
 }
 
-test "a number in any other form is refused, even if it has a value in tenths" with scenarios {
+test "a number in any other form is refused, even if it has a value in tenths" {
   length = """
     cycle: 80 s
     single-lane Pass: length 1.200 m, speed 50 km/h, green 24 s, all-red 15 s
@@ -778,7 +549,7 @@ test "a number in any other form is refused, even if it has a value in tenths" w
   })
 }
 
-test "a refused range gets no list" with scenarios {
+test "a refused range gets no list" {
   too_short = """
     cycle: 40 to 69 s
     signal Mill Lane: red 30 s
@@ -794,7 +565,7 @@ test "a refused range gets no list" with scenarios {
   })
 }
 
-test "--csv prints just the table, and may come before the file" with scenarios {
+test "--csv prints just the table, and may come before the file" {
   road = tight_valley()
   stdout = """
     Signal,Traffic,At (m),Cycle,Offset,Green,Green ends,Then all-red
@@ -819,7 +590,7 @@ test "--csv prints just the table, and may come before the file" with scenarios 
   })
 }
 
-test "--csv gives the chosen cycle's rows and no list, and may follow the file" with scenarios {
+test "--csv gives the chosen cycle's rows and no list, and may follow the file" {
   road = tight_valley_range("60 to 110 s")
   stdout = """
     Signal,Traffic,At (m),Cycle,Offset,Green,Green ends,Then all-red
@@ -846,7 +617,7 @@ test "--csv gives the chosen cycle's rows and no list, and may follow the file" 
   })
 }
 
-test "--csv quotes a name that holds a comma or a double quote" with scenarios {
+test "--csv quotes a name that holds a comma or a double quote" {
   input = """
     cycle: 72.5 s
     signal Mill Lane, north: green 40/35.5 s
@@ -874,7 +645,7 @@ test "--csv quotes a name that holds a comma or a double quote" with scenarios {
   })
 }
 
-test "--csv gives a lane's fitted greens" with scenarios {
+test "--csv gives a lane's fitted greens" {
   input = """
     cycle: 60 s
     single-lane Ford: length 50 m, speed 30 km/h, green at least 10 s, all-red 10 s
@@ -890,7 +661,7 @@ test "--csv gives a lane's fitted greens" with scenarios {
   })
 }
 
-test "--csv sends warnings to standard error" with scenarios {
+test "--csv sends warnings to standard error" {
   input = two_lanes(gap: 20)
   stdout = """
     Signal,Traffic,At (m),Cycle,Offset,Green,Green ends,Then all-red
@@ -912,17 +683,17 @@ test "--csv sends warnings to standard error" with scenarios {
   })
 }
 
-test "--csv says on standard error that there's no two-way band" with scenarios {
+test "--csv says on standard error that there's no two-way band" {
   single = two_signals(green: "15")
   range = two_signals(green: "10", cycle: "50 to 70 s, step 10 s")
-  expected = CommandResult { exit_code: 1, stderr: no_band }
+  expected = CommandResult { exit_code: 1, stderr: no_band_message }
   with_tool(() => {
     expect run_command("--csv", input: single) == expected
     expect run_command("--csv", input: range) == expected
   })
 }
 
-test "--csv refuses bad input in the same way" with scenarios {
+test "--csv refuses bad input in the same way" {
   input = """
     cycle: 60 s
     single-lane Bridge: length 110 m, speed 30 km/h, green 24/22 s, all-red 15 s
@@ -934,13 +705,13 @@ test "--csv refuses bad input in the same way" with scenarios {
   })
 }
 
-test "a wrong command line is bad input" with scenarios {
+test "a wrong command line is bad input" {
   with_tool(() => {
     expect run_command("in --fast") == refusal("unknown option --fast (see --help)")
   })
 }
 
-test "the help shows the format" with scenarios {
+test "the help shows the format" {
   with_tool(() => {
     help = run_command("--help").stdout
     expect help.contains("single-lane Bridge: length")
@@ -950,14 +721,14 @@ test "the help shows the format" with scenarios {
   })
 }
 
-test "the examples get no warning" with scenarios {
+test "the examples get no warning" {
   with_tool(() => {
     expect warnings_of(run_command("", input: valley())) == ""
     expect warnings_of(run_command("", input: valley_range())) == ""
   })
 }
 
-test "a reader that goes away ends the tool with 141" with scenarios {
+test "a reader that goes away ends the tool with 141" {
   with_tool(() => {
     process = start_command(each("in", "in --csv"))
     process.close_output()
