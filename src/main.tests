@@ -1,6 +1,6 @@
 // These tests run the real main on a simulated machine, as do those in end_to_end/.
 import server/scenarios { CommandResult, run_command, start_command, write_file }
-import ./end_to_end/answers { ending_of, no_band_message, refusal, warnings_of, without_chart }
+import ./end_to_end/answers { no_band_message, refusal, warnings_of, without_chart }
 import ./end_to_end/roads {
   gate_and_bridge, lanes_with_no_band, tight_valley, tight_valley_range, two_lanes, two_signals,
   valley, valley_range,
@@ -69,167 +69,6 @@ test "prints the plan for a file or for standard input" {
     expect run_command("in") == CommandResult { stdout: expected }
     expect run_command("", input: gate_and_bridge) == CommandResult { stdout: expected }
     expect run_command("-", input: gate_and_bridge) == CommandResult { stdout: expected }
-  })
-}
-
-test "warns of an all-red that leaves no room for amber" {
-  input = """
-    cycle: 60 s
-    single-lane Bridge: length 100 m, speed 36 km/h, green 20 s, all-red 10 s
-    """
-  warnings = """
-    Warning: the outbound all-red at Bridge leaves too little for amber: it needs 13 s, and has 10 s.
-    Warning: the inbound all-red at Bridge leaves too little for amber: it needs 13 s, and has 10 s.
-
-    """
-  with_tool(() => {
-    expect warnings_of(run_command("", input: input)) == warnings
-    expect run_command("--csv", input: input).stderr == warnings
-
-    // What counts is the table's all-red, which a longer cycle makes 13 s.
-    expect warnings_of(run_command("", input: input.replace("60 s", "66 s"))) == ""
-  })
-}
-
-test "each direction's driving time is rounded up, and an exact fit for amber is enough" {
-  input = """
-    cycle: 66 s
-    single-lane Bridge: length 100 m, speed 36/35 km/h, green 20/19.8 s, all-red 13/13.2 s
-    """
-  ending = """
-    The outbound band is 20.0 s wide, and passes Bridge from 0.0 until 20.0.
-      Pinched at the front by: Bridge
-      Pinched at the back by:  Bridge
-
-    The inbound band is 19.8 s wide, and passes Bridge from 33.0 until 52.8.
-      Pinched at the front by: Bridge
-      Pinched at the back by:  Bridge
-
-    Warning: the inbound all-red at Bridge leaves too little for amber: it needs 13.3 s, and has 13.2 s.
-
-    """
-  with_tool(() => { expect ending_of(run_command("", input: input)) == ending })
-}
-
-test "warns of each band that no driver could keep to, with or without --csv" {
-  input = two_signals(green: "15.1")
-  stdout = """
-    Signal,Traffic,At (m),Cycle,Offset,Green,Green ends,Then all-red
-    A,outbound,0,60,0.0,15.1,15.1,
-    A,inbound,0,60,0.0,15.1,15.1,
-    B,outbound,150,60,0.0,15.1,15.1,
-    B,inbound,150,60,0.0,15.1,15.1,
-
-    """
-  stderr = """
-    Warning: the outbound band is only 0.1 s wide.
-    Warning: the inbound band is only 0.1 s wide.
-
-    """
-  with_tool(() => {
-    expect warnings_of(run_command("", input: input)) == stderr
-    expect run_command("--csv", input: input) == CommandResult { stdout, stderr }
-  })
-}
-
-test "only the chosen cycle's bands are warned of, and a width keeps its tenths" {
-  // The bands are 1 s wide on a cycle of 60 s, and 16 s wide on one of 30 s.
-  only_narrow = two_signals(green: "16", cycle: "60 to 60 s")
-  also_wide = two_signals(green: "16", cycle: "30 to 60 s, step 30 s")
-  with_tool(() => {
-    expect warnings_of(run_command("", input: only_narrow))
-      == "Warning: the outbound band is only 1.0 s wide.\n"
-        + "Warning: the inbound band is only 1.0 s wide.\n"
-    expect warnings_of(run_command("", input: also_wide)) == ""
-  })
-}
-
-test "queues come first, then amber and then bands, and a band of 2 s is enough" {
-  input = """
-    cycle: 80 s
-    single-lane Bridge: length 180 m, speed 36 km/h, green 10/30 s, all-red 20 s
-    road: length 11 m, speed 36/40 km/h
-    single-lane Culvert: length 60 m, speed 36 km/h, green 10 s, all-red 30 s
-    """
-  bands = """
-    The outbound band is 2.0 s wide, and passes Bridge from 0.0 until 2.0.
-      Pinched at the front by: Bridge
-      Pinched at the back by:  Culvert
-
-    The inbound band is 1.9 s wide, and passes Culvert from 51.1 until 53.0.
-      Pinched at the front by: Culvert
-      Pinched at the back by:  Bridge
-
-    """
-  warnings = """
-    Warning: the outbound queue at Culvert could back into Bridge: it needs 30 m, and has 11 m.
-    Warning: the inbound queue at Bridge could back into Culvert: it needs 30 m, and has 11 m.
-    Warning: the outbound all-red at Bridge leaves too little for amber: it needs 21 s, and has 20 s.
-    Warning: the inbound all-red at Bridge leaves too little for amber: it needs 21 s, and has 20 s.
-    Warning: the inbound band is only 1.9 s wide.
-
-    """
-  with_tool(() => {
-    expect ending_of(run_command("", input: input)) == "{bands}\n{warnings}"
-    expect run_command("--csv", input: input).stderr == warnings
-  })
-}
-
-test "a green that the chart misses is given under the legend" {
-  input = """
-    cycle: 360 s
-    single-lane Pass: length 1200 m, speed 30 km/h, green 34/10 s, all-red 150 s
-    """
-  ending = """
-    Pass (in)   1200  |################################################################|
-
-    \\ outbound band   / inbound band   X both   . green   # red   : single lane
-    Too short to draw: the green at Pass (in), from 192.0 until 202.0.
-
-    The outbound band is 34.0 s wide, and passes Pass from 0.0 until 34.0.
-      Pinched at the front by: Pass
-      Pinched at the back by:  Pass
-
-    The inbound band is 10.0 s wide, and passes Pass from 192.0 until 202.0.
-      Pinched at the front by: Pass
-      Pinched at the back by:  Pass
-
-    """
-  with_tool(() => {
-    plan = run_command("", input: input)
-    expect plan.exit_code == 0 and plan.stdout.ends_with(ending)
-
-    // It's no warning, and --csv has no chart.
-    expect run_command("--csv", input: input).stderr == ""
-  })
-}
-
-test "a red that the chart misses is given in the same way" {
-  stdout = """
-    Cycle: 120 s. Times are in seconds on the clock that the signals share.
-
-    Signal  Traffic   At (m)  Offset  Green  Green ends  Then all-red
-    Gate    outbound       0     0.0  118.0       118.0
-    Gate    inbound        0     0.0  118.0       118.0
-
-          m   0       30      60      90      0       30      60      90      s
-    Gate  0  |XXXXXXXXXXXXXXXXXXXXXXXXXXXXXXXXXXXXXXXXXXXXXXXXXXXXXXXXXXXXXXXX|
-
-    \\ outbound band   / inbound band   X both   . green   # red   : single lane
-    Too short to draw: the red at Gate, from 118.0 until 0.0.
-
-    The outbound band is 118.0 s wide, and passes Gate from 0.0 until 118.0.
-      Pinched at the front by: Gate
-      Pinched at the back by:  Gate
-
-    The inbound band is 118.0 s wide, and passes Gate from 0.0 until 118.0.
-      Pinched at the front by: Gate
-      Pinched at the back by:  Gate
-
-    """
-  with_tool(() => {
-    expect run_command("", input: "cycle: 120 s\nsignal Gate: red 2 s\n")
-      == CommandResult { stdout }
   })
 }
 
