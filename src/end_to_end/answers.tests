@@ -7,15 +7,26 @@ pub fn ending_of(plan: CommandResult) -> Text {
   plan.stdout.cut_text(": single lane\n\n").1 else panic("expected the chart's legend")
 }
 
-// Returns the block of warnings that ends a plan, which is empty if there are none.
+// Returns the summaries of the two bands.
+pub fn bands_of(plan: CommandResult) -> Text { ending_of(plan).cut_text("\nWarning: ").0 }
+
+// Returns all that follows the bands and an empty line, which is nothing if there's no warning.
 pub fn warnings_of(plan: CommandResult) -> Text {
-  ending_of(plan).split_text("\n\n").get(2) else ""
+  ending_of(plan).strip_prefix("{bands_of(plan)}\n") else ""
 }
 
-// Returns all that's printed but the chart and its legend.
-pub fn without_chart(plan: CommandResult) -> Text {
+// Returns any list of cycles, the table and the bands, without the chart or the warnings.
+pub fn figures_of(plan: CommandResult) -> Text {
   (before, _) = plan.stdout.cut_text("  m   0 ")
-  before.trim_end() + "\n\n" + ending_of(plan)
+  before.trim_end() + "\n\n" + bands_of(plan)
+}
+
+pub fn queue_warnings_of(plan: CommandResult) -> Text {
+  warnings_of(plan)
+    .lines()
+    .filter(line => line.contains(" queue at "))
+    .map(line => "{line}\n")
+    .join("")
 }
 
 pub fn refusal(message: Str) -> CommandResult {

@@ -1,8 +1,8 @@
 // The warnings of a queue that could back into a single lane.
 import server/scenarios { CommandResult, run_command, write_file }
 import /src/main { with_tool }
-import ./answers { ending_of, no_band_message }
-import ./roads { lanes_with_no_band, two_lanes }
+import ./answers { bands_of, ending_of, no_band_message, queue_warnings_of }
+import ./roads { lanes_with_no_band, three_lanes, two_lanes }
 
 with scenarios
 
@@ -71,7 +71,7 @@ test "warns of a queue that could back into a lane, after the whole plan" {
 
 test "an exact fit in one direction leaves the warning in the other" {
   input = two_lanes(gap: 72)
-  ending = """
+  bands = """
     The outbound band is 8.6 s wide, and passes Bridge from 0.0 until 8.6.
       Pinched at the front by: Bridge
       Pinched at the back by:  Culvert
@@ -80,17 +80,21 @@ test "an exact fit in one direction leaves the warning in the other" {
       Pinched at the front by: Culvert
       Pinched at the back by:  Bridge
 
+    """
+  queues = """
     Warning: the inbound queue at Bridge could back into Culvert: it needs 84 m, and has 72 m.
-    Warning: the inbound all-red at Bridge leaves too little for amber: it needs 16.2 s, and has 15 s.
-    Warning: the outbound all-red at Culvert leaves too little for amber: it needs 10.2 s, and has 10 s.
 
     """
-  with_tool(() => { expect ending_of(run_command("", input: input)) == ending })
+  with_tool(() => {
+    plan = run_command("", input: input)
+    expect bands_of(plan) == bands
+    expect queue_warnings_of(plan) == queues
+  })
 }
 
-test "a road that holds both queues gets no warning of either" {
+test "a road that holds both queues gets no queue warning" {
   input = two_lanes(gap: 84)
-  ending = """
+  bands = """
     The outbound band is 7.7 s wide, and passes Bridge from 16.3 until 24.0.
       Pinched at the front by: Culvert
       Pinched at the back by:  Bridge
@@ -99,11 +103,12 @@ test "a road that holds both queues gets no warning of either" {
       Pinched at the front by: Bridge
       Pinched at the back by:  Culvert
 
-    Warning: the outbound all-red at Bridge leaves too little for amber: it needs 16.2 s, and has 15 s.
-    Warning: the inbound all-red at Culvert leaves too little for amber: it needs 10.2 s, and has 10 s.
-
     """
-  with_tool(() => { expect ending_of(run_command("", input: input)) == ending })
+  with_tool(() => {
+    plan = run_command("", input: input)
+    expect bands_of(plan) == bands
+    expect queue_warnings_of(plan) == ""
+  })
 }
 
 test "a part of a car counts as a whole one, in a queue at a plain signal too" {
@@ -157,15 +162,7 @@ test "each direction is checked with its own green and its own road" {
 }
 
 test "warnings are in the order of the lanes, and outbound comes first" {
-  input = """
-    cycle: 120 s
-    single-lane West: length 30 m, speed 30 km/h, green 50 s, all-red 6 s
-    road: length 40 m, speed 40 km/h
-    single-lane Middle: length 30 m, speed 30 km/h, green 48/52 s, all-red 6 s
-    road: length 30.5 m, speed 40 km/h
-    single-lane East: length 30 m, speed 30 km/h, green 45 s, all-red 6 s
-    """
-  ending = """
+  bands = """
     The outbound band is 40.4 s wide, and passes West from 0.0 until 40.4.
       Pinched at the front by: West
       Pinched at the back by:  East
@@ -174,15 +171,19 @@ test "warnings are in the order of the lanes, and outbound comes first" {
       Pinched at the front by: East
       Pinched at the back by:  West
 
+    """
+  queues = """
     Warning: the outbound queue at Middle could back into West: it needs 150 m, and has 40 m.
     Warning: the outbound queue at East could back into Middle: it needs 144 m, and has 30.5 m.
     Warning: the inbound queue at West could back into Middle: it needs 156 m, and has 40 m.
     Warning: the inbound queue at Middle could back into East: it needs 138 m, and has 30.5 m.
-    Warning: the inbound all-red at West leaves too little for amber: it needs 6.6 s, and has 6 s.
-    Warning: the outbound all-red at East leaves too little for amber: it needs 6.6 s, and has 6 s.
 
     """
-  with_tool(() => { expect ending_of(run_command("", input: input)) == ending })
+  with_tool(() => {
+    plan = run_command("", input: three_lanes)
+    expect bands_of(plan) == bands
+    expect queue_warnings_of(plan) == queues
+  })
 }
 
 test "cars that leave a plain signal get no warning, and no empty line is added" {

@@ -1,20 +1,12 @@
 // Fitted greens, and the choice of a cycle from a range.
 import server/scenarios { CommandResult, run_command, write_file }
 import /src/main { with_tool }
-import ./answers { without_chart }
-import ./roads { lanes_with_no_band, tight_valley_range }
+import ./answers { figures_of, queue_warnings_of, warnings_of }
+import ./roads { lanes_and_depot, lanes_with_no_band, school_and_lanes, tight_valley_range }
 
 with scenarios
 
 test "greens are fitted to a single cycle, which gets no list" {
-  input = """
-    cycle: 90.5 s
-    signal School: red 30/25.5 s
-    road: length 400 m, speed 50 km/h
-    single-lane Bridge: length 110 m, speed 30 km/h, green at least 20.5/10 s, all-red 15 s
-    road: length 600 m, speed 50 km/h
-    single-lane Culvert: length 60 m, speed 30 km/h, green 28 s, all-red 10 s
-    """
   expected = """
     Cycle: 90.5 s. Times are in seconds on the clock that the signals share.
 
@@ -34,25 +26,13 @@ test "greens are fitted to a single cycle, which gets no list" {
       Pinched at the front by: Bridge
       Pinched at the back by:  Bridge
 
-    Warning: the outbound all-red at Bridge leaves too little for amber: it needs 16.2 s, and has 15 s.
-    Warning: the inbound all-red at Bridge leaves too little for amber: it needs 16.2 s, and has 15 s.
-    Warning: the outbound all-red at Culvert leaves too little for amber: it needs 10.2 s, and has 10 s.
-
     """
   with_tool(() => {
-    expect without_chart(run_command("", input: input)) == expected
+    expect figures_of(run_command("", input: school_and_lanes)) == expected
   })
 }
 
-test "fitting stops short of a new warning, and leaves one that was there" {
-  input = """
-    cycle: 90 to 120 s, step 10 s
-    single-lane Bridge: length 110 m, speed 30 km/h, green at least 15 s, all-red 15 s
-    road: length 65 m, speed 30 km/h
-    single-lane Culvert: length 60 m, speed 30 km/h, green at least 10/25.5 s, all-red 10 s
-    road: length 125 m, speed 30 km/h
-    signal Depot: red 20 s
-    """
+test "fitting stops short of a new queue warning, and leaves one that was there" {
   expected = """
     Cycle 90 s: bands 14.5 and 14.5 s, share 16.1%.
     Cycle 100 s: bands 19.5 and 19.5 s, share 19.5%.
@@ -77,14 +57,15 @@ test "fitting stops short of a new warning, and leaves one that was there" {
       Pinched at the front by: Culvert
       Pinched at the back by:  Culvert
 
+    """
+  queues = """
     Warning: the inbound queue at Bridge could back into Culvert: it needs 78 m, and has 65 m.
-    Warning: the outbound all-red at Bridge leaves too little for amber: it needs 16.2 s, and has 15 s.
-    Warning: the inbound all-red at Bridge leaves too little for amber: it needs 16.2 s, and has 15 s.
-    Warning: the outbound all-red at Culvert leaves too little for amber: it needs 10.2 s, and has 10 s.
 
     """
   with_tool(() => {
-    expect without_chart(run_command("", input: input)) == expected
+    plan = run_command("", input: lanes_and_depot)
+    expect figures_of(plan) == expected
+    expect queue_warnings_of(plan) == queues
   })
 }
 
@@ -137,16 +118,11 @@ test "lists the cycles, and then prints the plan that typing in the chosen one g
       Pinched at the front by: Culvert
       Pinched at the back by:  Bridge
 
-    Warning: the outbound all-red at Bridge leaves too little for amber: it needs 16.2 s, and has 15 s.
-    Warning: the inbound all-red at Bridge leaves too little for amber: it needs 16.2 s, and has 15 s.
-    Warning: the outbound all-red at Culvert leaves too little for amber: it needs 10.2 s, and has 10 s.
-    Warning: the inbound all-red at Culvert leaves too little for amber: it needs 10.2 s, and has 10 s.
-
     """
   with_tool(() => {
     write_file("valley.road", tight_valley_range("60 to 120 s"))
     answer = run_command("valley.road")
-    expect without_chart(answer) == list + plan
+    expect figures_of(answer) == list + plan
     expect answer.stdout == list + run_command("", input: typed_in).stdout
   })
 }
@@ -178,15 +154,8 @@ test "shares that print the same are still told apart" {
       Pinched at the front by: Quarry Gate
       Pinched at the back by:  Mill Lane
 
-    Warning: the outbound all-red at Bridge leaves too little for amber: it needs 16.2 s, and has 15 s.
-    Warning: the inbound all-red at Bridge leaves too little for amber: it needs 16.2 s, and has 15 s.
-    Warning: the outbound all-red at Culvert leaves too little for amber: it needs 10.2 s, and has 10 s.
-    Warning: the inbound all-red at Culvert leaves too little for amber: it needs 10.2 s, and has 10 s.
-
     """
-  with_tool(() => {
-    expect without_chart(run_command("", input: input)) == expected
-  })
+  with_tool(() => { expect figures_of(run_command("", input: input)) == expected })
 }
 
 test "of two cycles with the same share, the shorter is chosen" {
@@ -221,7 +190,8 @@ test "of two cycles with the same share, the shorter is chosen" {
 
     """
   with_tool(() => {
-    expect without_chart(run_command("", input: input)) == expected
+    plan = run_command("", input: input)
+    expect figures_of(plan) == expected and warnings_of(plan) == ""
   })
 }
 

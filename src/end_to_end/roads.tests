@@ -17,6 +17,42 @@ pub fn two_lanes(gap: Int) -> Text {
     """
 }
 
+pub const three_lanes = """
+  cycle: 120 s
+  single-lane West: length 30 m, speed 30 km/h, green 50 s, all-red 6 s
+  road: length 40 m, speed 40 km/h
+  single-lane Middle: length 30 m, speed 30 km/h, green 48/52 s, all-red 6 s
+  road: length 30.5 m, speed 40 km/h
+  single-lane East: length 30 m, speed 30 km/h, green 45 s, all-red 6 s
+  """
+
+pub const school_and_lanes = """
+  cycle: 90.5 s
+  signal School: red 30/25.5 s
+  road: length 400 m, speed 50 km/h
+  single-lane Bridge: length 110 m, speed 30 km/h, green at least 20.5/10 s, all-red 15 s
+  road: length 600 m, speed 50 km/h
+  single-lane Culvert: length 60 m, speed 30 km/h, green 28 s, all-red 10 s
+  """
+
+pub const lanes_and_depot = """
+  cycle: 90 to 120 s, step 10 s
+  single-lane Bridge: length 110 m, speed 30 km/h, green at least 15 s, all-red 15 s
+  road: length 65 m, speed 30 km/h
+  single-lane Culvert: length 60 m, speed 30 km/h, green at least 10/25.5 s, all-red 10 s
+  road: length 125 m, speed 30 km/h
+  signal Depot: red 20 s
+  """
+
+pub const odd_names = """
+  cycle: 72.5 s
+  signal Mill Lane, north: green 40/35.5 s
+  road: length 300.4 m, speed 50 km/h
+  single-lane The "Plough": length 80.5 m, speed 30 km/h, green 20.5/20 s, all-red 12 s
+  road: length 420 m, speed 50 km/h
+  signal St Mary's Brücke: green 45 s
+  """
+
 // The signals are 15 s apart. On a cycle of 60 s, each band gets what a green has beyond 15 s.
 pub fn two_signals(green: Str, cycle: Str = "60 s") -> Text {
   """

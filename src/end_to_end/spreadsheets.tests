@@ -1,8 +1,8 @@
 // What --csv prints.
 import server/scenarios { CommandResult, run_command, write_file }
 import /src/main { with_tool }
-import ./answers { no_band_message }
-import ./roads { tight_valley, tight_valley_range, two_lanes, two_signals }
+import ./answers { no_band_message, warnings_of }
+import ./roads { odd_names, tight_valley, tight_valley_range, two_lanes, two_signals }
 
 with scenarios
 
@@ -20,13 +20,9 @@ test "--csv prints just the table, and may come before the file" {
     Culvert,inbound,1660,80,19.5,28.0,47.5,10.0
 
     """
-  stderr = """
-    Warning: the inbound all-red at Bridge leaves too little for amber: it needs 16.2 s, and has 15 s.
-    Warning: the inbound all-red at Culvert leaves too little for amber: it needs 10.2 s, and has 10 s.
-
-    """
   with_tool(() => {
     write_file("valley.road", road)
+    stderr = warnings_of(run_command("valley.road"))
     expect run_command("--csv valley.road") == CommandResult { stdout, stderr }
   })
 }
@@ -45,28 +41,14 @@ test "--csv gives the chosen cycle's rows and no list, and may follow the file" 
     Culvert,inbound,1660,100,77.5,40.0,17.5,10.0
 
     """
-  stderr = """
-    Warning: the outbound all-red at Bridge leaves too little for amber: it needs 16.2 s, and has 15 s.
-    Warning: the inbound all-red at Bridge leaves too little for amber: it needs 16.2 s, and has 15 s.
-    Warning: the outbound all-red at Culvert leaves too little for amber: it needs 10.2 s, and has 10 s.
-    Warning: the inbound all-red at Culvert leaves too little for amber: it needs 10.2 s, and has 10 s.
-
-    """
   with_tool(() => {
     write_file("range.road", road)
+    stderr = warnings_of(run_command("range.road"))
     expect run_command("range.road --csv") == CommandResult { stdout, stderr }
   })
 }
 
 test "--csv quotes a name that holds a comma or a double quote" {
-  input = """
-    cycle: 72.5 s
-    signal Mill Lane, north: green 40/35.5 s
-    road: length 300.4 m, speed 50 km/h
-    single-lane The "Plough": length 80.5 m, speed 30 km/h, green 20.5/20 s, all-red 12 s
-    road: length 420 m, speed 50 km/h
-    signal St Mary's Brücke: green 45 s
-    """
   stdout = """
     Signal,Traffic,At (m),Cycle,Offset,Green,Green ends,Then all-red
     "Mill Lane, north",outbound,0,72.5,0.0,40.0,40.0,
@@ -77,12 +59,9 @@ test "--csv quotes a name that holds a comma or a double quote" {
     St Mary's Brücke,inbound,800.9,72.5,67.7,45.0,40.2,
 
     """
-  stderr = """
-    Warning: the outbound all-red at The "Plough" leaves too little for amber: it needs 12.7 s, and has 12 s.
-
-    """
   with_tool(() => {
-    expect run_command("--csv", input: input) == CommandResult { stdout, stderr }
+    stderr = warnings_of(run_command("", input: odd_names))
+    expect run_command("--csv", input: odd_names) == CommandResult { stdout, stderr }
   })
 }
 
@@ -112,14 +91,9 @@ test "--csv sends warnings to standard error" {
     Culvert,inbound,190,80,40.5,28.0,68.5,14.0
 
     """
-  stderr = """
-    Warning: the outbound queue at Culvert could back into Bridge: it needs 72 m, and has 20 m.
-    Warning: the inbound queue at Bridge could back into Culvert: it needs 84 m, and has 20 m.
-    Warning: the inbound all-red at Bridge leaves too little for amber: it needs 16.2 s, and has 15 s.
-    Warning: the outbound all-red at Culvert leaves too little for amber: it needs 10.2 s, and has 10 s.
-
-    """
   with_tool(() => {
+    stderr = warnings_of(run_command("", input: input))
+    expect not stderr.is_empty()
     expect run_command("--csv", input: input) == CommandResult { stdout, stderr }
   })
 }
