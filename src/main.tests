@@ -69,6 +69,67 @@ test "prints the plan for a file or for standard input" {
   })
 }
 
+test "reads a file from Windows, with comments, a leading zero and its fields in any order" {
+  input = "\u{feff}# Phase 2\r\ncycle: 080 s\r\n\r\n"
+    + "signal Mill Lane: green 40.5s  # by the school\r\n"
+    + "road High Street: speed 30/25 mph, length 420 m\r\n"
+    + "single-lane Bridge: all-red 14 s, green 24/20 s, speed 30 km/h, length 90 m\r\n"
+  stdout = """
+    Cycle: 80 s. Times are in seconds on the clock that the signals share.
+
+    Signal     Traffic   At (m)  Offset  Green  Green ends  Then all-red
+    Mill Lane  outbound       0     0.0   40.5        40.5
+    Mill Lane  inbound        0     0.0   40.5        40.5
+    Bridge     outbound     420    20.8   24.0        44.8          14.0
+    Bridge     inbound      510    58.8   20.0        78.8          22.0
+
+                    m   0       20      40      60      0       20      40      60      s
+    Mill Lane       0  |\\\\\\\\\\\\.....//////###############\\\\\\\\\\\\.....//////###############|
+                       | \\\\\\\\\\     /////                 \\\\\\\\\\     /////                |
+                       |  \\\\\\\\\\   /////                   \\\\\\\\\\   /////                 |
+                       |  \\\\\\\\\\  //////                   \\\\\\\\\\  //////                 |
+                       |   \\\\\\\\\\ /////                     \\\\\\\\\\ /////                  |
+                       |   \\\\\\\\\\X////                      \\\\\\\\\\X////                   |
+                       |    \\\\\\XX////                       \\\\\\XX////                   |
+                       |    \\\\\\XXX//                        \\\\\\XXX//                    |
+                       |     \\XXXX/                          \\XXXX/                     |
+                       |     XXXXXX                          XXXXXX                     |
+                       |     /XXXX\\                          /XXXX\\                     |
+                       |    //XXXX\\\\                        //XXXX\\\\                    |
+                       |    ///XX\\\\\\                        ///XX\\\\\\                    |
+                       |   /////\\\\\\\\\\                      /////\\\\\\\\\\                   |
+                       |  //////\\\\\\\\\\                     //////\\\\\\\\\\                   |
+                       |  /////  \\\\\\\\\\                    /////  \\\\\\\\\\                  |
+                       | /////   \\\\\\\\\\\\                  /////   \\\\\\\\\\\\                 |
+                       |//////    \\\\\\\\\\                 //////    \\\\\\\\\\                 |
+                       |/////     \\\\\\\\\\\\                /////     \\\\\\\\\\\\                |
+                       |////       \\\\\\\\\\               /////       \\\\\\\\\\               /|
+                       |////       \\\\\\\\\\\\             //////       \\\\\\\\\\\\             //|
+                       |///         \\\\\\\\\\             /////         \\\\\\\\\\             //|
+                       |//          \\\\\\\\\\\\           /////          \\\\\\\\\\\\           ///|
+    Bridge (out)  420  |#########....\\\\\\\\\\#######################....\\\\\\\\\\##############|
+                       :/             \\\\\\\\\\        //////             \\\\\\\\\\        /////:
+                       :               \\\\\\\\\\       /////               \\\\\\\\\\       /////:
+                       :                \\\\\\\\\\     /////                 \\\\\\\\\\     ///// :
+                       :                \\\\\\\\\\\\   /////                  \\\\\\\\\\\\   /////  :
+    Bridge (in)   510  |########################/////...########################/////...|
+
+    \\ outbound band   / inbound band   X both   . green   # red   : single lane
+
+    The outbound band is 13.4 s wide, and passes Mill Lane from 0.0 until 13.4.
+      Pinched at the front by: Mill Lane
+      Pinched at the back by:  Bridge
+
+    The inbound band is 13.3 s wide, and passes Bridge from 58.8 until 72.1.
+      Pinched at the front by: Bridge
+      Pinched at the back by:  Mill Lane
+
+    """
+  with_tool(() => {
+    expect run_command("-", input: input) == CommandResult { stdout }
+  })
+}
+
 test "says so if there's no two-way band" {
   input = two_signals(green: "15")
   with_tool(() => {

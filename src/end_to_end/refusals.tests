@@ -42,6 +42,29 @@ test "a number in any other form is refused, even if it has a value in tenths" {
   })
 }
 
+test "a site that can't be planned is refused at its line" {
+  short_all_red = """
+    cycle: 80 s
+    single-lane Bridge: length 110 m, speed 30 km/h, green 24 s, all-red 17/13.1 s
+    """
+  same_name = """
+    cycle: 80 s
+    signal Caf\u{e9}: green 30 s
+    road: length 400 m, speed 50 km/h
+    signal Cafe\u{301}: green 30 s
+    """
+  with_tool(() => {
+    expect run_command("", input: short_all_red) == refusal(
+      "line 2: the inbound all-red at Bridge has to be at least 13.2 s, "
+        + "or the last car is still in the lane"
+    )
+    expect run_command("", input: same_name)
+      == refusal("line 4: the name Cafe\u{301} is used twice")
+    expect run_command("", input: "cycle: 80 s\nsignal Gate: green at least 30 s\n")
+      == refusal("line 2: at least is only for the green of a single-lane")
+  })
+}
+
 test "a refused range gets no list" {
   too_short = """
     cycle: 40 to 69 s
@@ -55,6 +78,8 @@ test "a refused range gets no list" {
       == refusal("line 4: the greens and all-reds at Bridge need a cycle of at least 66 s")
     expect run_command("", input: too_many)
       == refusal("line 1: a range can't have more than 1,000 cycles")
+    expect run_command("", input: "cycle: 120 to 60 s\nsignal Gate: red 30 s\n")
+      == refusal("line 1: a range has to give its shorter cycle first")
   })
 }
 

@@ -107,3 +107,31 @@ test "--csv says on standard error that there's no two-way band" {
     expect run_command("--csv", input: range) == expected
   })
 }
+
+test "--csv writes a name that looks like a formula as it was typed" {
+  input = """
+    cycle: 90 s
+    signal =1+1: red 20 s
+    road: length 60 m, speed 30 km/h
+    single-lane Bridge: length 110 m, speed 30 km/h, green at least 24/12 s, all-red 17 s
+    road: length 50 m, speed 30 km/h
+    signal Depot: red 20 s
+    """
+  stdout = """
+    Signal,Traffic,At (m),Cycle,Offset,Green,Green ends,Then all-red
+    =1+1,outbound,0,90,0.0,70.0,70.0,
+    =1+1,inbound,0,90,0.0,70.0,70.0,
+    Bridge,outbound,60,90,37.9,24.0,61.9,23.0
+    Bridge,inbound,170,90,84.9,20.0,14.9,23.0
+    Depot,outbound,220,90,43.0,70.0,23.0,
+    Depot,inbound,220,90,43.0,70.0,23.0,
+
+    """
+  stderr = """
+    Warning: the outbound queue at Depot could back into Bridge: it needs 72 m, and has 50 m.
+
+    """
+  with_tool(() => {
+    expect run_command("--csv", input: input) == CommandResult { stdout, stderr }
+  })
+}
