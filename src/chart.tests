@@ -1,10 +1,10 @@
-import ./helpers { road_of }
+import ./helpers { plan_for, road_of, written }
 import ./model { Pace, TinyRoad }
 import ./solver
 
 fn chart_of(text: Str) -> Text {
   road = road_of(text)
-  draw(road, solver.solve(road) else panic("expected a two-way band"))
+  draw(road, plan_for(road))
 }
 
 // Returns the cells of the row that has this label.
@@ -86,7 +86,7 @@ fn EvenRoad.file(self) -> Text {
   })
 
   """
-    cycle: {@cycle / 10}.{@cycle % 10} s
+    cycle: {written(@cycle)} s
     signal A: green 80 s
     road: {stretches[0]}
     single-lane B: {stretches[1]}, green 9/7 s, all-red 36 s
@@ -110,7 +110,7 @@ fn EvenRoad.tenths_to(self, row: Int, side: Int) -> Int {
 
 test "every row marks a band just when its cars are there" (even: EvenRoad) {
   road = road_of(even.file())
-  plan = solver.solve(road) else panic("expected a two-way band")
+  plan = plan_for(road)
   chart = draw(road, plan)
   lines = chart.lines()
   left = (lines[1].find('|') else panic("expected a frame")) + 1
@@ -134,22 +134,20 @@ test "every row marks a band just when its cars are there" (even: EvenRoad) {
 // A column stands for 2.8 to 4.7 s here, so times like these often fall between two.
 type Brief = Int where 1 <= it <= 50
 
-fn seconds(tenths: Int) -> Text { "{tenths / 10}.{tenths % 10}" }
-
 test "no row is always red, or never red, without a line that says so" (
   cycle: Cycle,
   reds: [Brief; 2],
   greens: [Brief; 2],
   meters: Brief,
 ) {
-  green = "green {seconds(greens[0])}/{seconds(greens[1])} s"
+  green = "green {written(greens[0])}/{written(greens[1])} s"
   road = road_of("""
-    cycle: {seconds(cycle)} s
-    signal A: red {seconds(reds[0])}/{seconds(reds[1])} s
+    cycle: {written(cycle)} s
+    signal A: red {written(reds[0])}/{written(reds[1])} s
     road: length {meters} m, speed 36 km/h
     single-lane B: length 9 m, speed 36 km/h, {green}, all-red 4 s
     """)
-  plan = solver.solve(road) else panic("expected a two-way band")
+  plan = plan_for(road)
   chart = draw(road, plan)
 
   var notes = ""
@@ -158,8 +156,8 @@ test "no row is always red, or never red, without a line that says so" (
     for side, direction in Direction.all {
       if shares_a_row and side == 1 { continue }
       label = if shares_a_row { "A" } else { "{site.name} ({["out", "in"][side]})" }
-      starts = seconds(plan.offsets[at].get(direction))
-      ends = seconds((plan.offsets[at].get(direction) + site.green.get(direction)) % cycle)
+      starts = written(plan.offsets[at].get(direction))
+      ends = written((plan.offsets[at].get(direction) + site.green.get(direction)) % cycle)
       match cells_of(chart, label).count("#") {
         64 => notes += "Too short to draw: the green at {label}, from {starts} until {ends}.\n"
         0 => notes += "Too short to draw: the red at {label}, from {ends} until {starts}.\n"

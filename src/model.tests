@@ -1,6 +1,7 @@
 // A slow model, written from SPEC.md, that tries every offset on a tiny road and drives cars along
 // it. It calls none of the program's code. It counts in sixths of a tenth of a second, in which
 // all of its speeds give whole driving times.
+import ./helpers { written }
 
 pub table Pace | speed: Str | sixths_per_meter: Int {
   slow         | "18"       | 12
@@ -34,21 +35,19 @@ pub fn TinyRoad.cycle(self) -> Int {
   (@stops().map(stop => stop.shortest_cycle()).max() else panic("there's a first stop")) + @spare
 }
 
-fn seconds(tenths: Int) -> Text { "{tenths / 10}.{tenths % 10}" }
-
 fn speeds(paces: [Pace; 2]) -> Text { "speed {paces[0].speed}/{paces[1].speed} km/h" }
 
 // Returns the planner's file. Each stop is named by its position.
 pub fn TinyRoad.file(self) -> Text {
-  var text = "cycle: {seconds(@cycle())} s\n"
+  var text = "cycle: {written(@cycle())} s\n"
   for at, stop in @stops() {
     if at > 0 {
       text += "road: length {stop.meters_before} m, {speeds(stop.paces)}\n"
     }
 
-    green = "green {seconds(stop.green(0))}/{seconds(stop.green(1))} s"
+    green = "green {written(stop.green(0))}/{written(stop.green(1))} s"
     if stop.works is some(works) {
-      all_red = "all-red {seconds(works.all_red(0))}/{seconds(works.all_red(1))} s"
+      all_red = "all-red {written(works.all_red(0))}/{written(works.all_red(1))} s"
       text += "single-lane {at}: length 1 m, {speeds(works.paces)}, {green}, {all_red}\n"
     } else {
       text += "signal {at}: {green}\n"

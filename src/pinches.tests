@@ -1,10 +1,10 @@
-import ./helpers { road_of }
+import ./helpers { plan_for, road_of }
 import ./model { TinyRoad }
 import ./solver
 
 fn pinches_of(text: Str, direction: Direction) -> Pinches {
   road = road_of(text)
-  find(road, solver.solve(road) else panic("expected a two-way band"), direction)
+  find(road, plan_for(road), direction)
 }
 
 test "a short green pinches both edges, and a long one neither" {

@@ -1,4 +1,5 @@
 import tasks
+import ./helpers { written }
 
 const sample = """
   # Phase 2
@@ -37,8 +38,6 @@ test "reads every kind of line" {
     },
   ]
 }
-
-fn written(tenths: Int) -> Text { "{tenths / 10}.{tenths % 10}" }
 
 fn written_pair(both: Both<Tenths>) -> Text { "{written(both.outbound)}/{written(both.inbound)}" }
 

@@ -1,11 +1,4 @@
-fn both(value: Tenths) -> Both<Tenths> { Both { outbound: value, inbound: value } }
-
-// 100 m takes 10 s outbound, at 36 km/h, and 20 s inbound.
-const hill = Stretch {
-  length: 1000,
-  speed: Both { outbound: 360, inbound: 180 },
-  unit: :kilometers_per_hour,
-}
+import ./helpers { both, hill }
 
 fn works(outbound: Tenths, inbound: Tenths) -> StatedSite {
   lane = Lane { stretch: hill, all_red: Both { outbound, inbound } }

@@ -1,7 +1,7 @@
-import ./helpers { road_of }
+import ./helpers { plan_for, road_of }
 import ./model { TinyRoad }
 
-fn solved(text: Str) -> Plan { solve(road_of(text)) else panic("expected a two-way band") }
+fn solved(text: Str) -> Plan { plan_for(road_of(text)) }
 
 fn widths(plan: Plan) -> (Int, Int) { (plan.bands.outbound.width, plan.bands.inbound.width) }
 

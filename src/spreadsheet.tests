@@ -1,11 +1,10 @@
 import csv
 import ./end_to_end/roads { gate_and_bridge }
-import ./helpers { road_of }
-import ./solver { solve }
+import ./helpers { plan_for, road_of }
 
 fn sheet_of(text: Str) -> Text {
   road = road_of(text)
-  describe(road, solve(road) else panic("expected a two-way band"))
+  describe(road, plan_for(road))
 }
 
 test "a row has the cycle, and a plain signal's last field is empty" {
