@@ -1,8 +1,8 @@
 """Checks what --csv gives for a file against the full answer, for the scripts that draw roads."""
 import csv
-import os
 import re
-import subprocess
+
+from helpers import run
 
 
 def rows_from(plan):
@@ -14,17 +14,17 @@ def rows_from(plan):
         yield cells + [""] * (8 - len(cells))
 
 
-def check_csv(text, exit_code, output, errors):
-    """The last three are what the program gives for `text` without --csv."""
-    run = subprocess.run([os.environ["PROGRAM"], "--csv"], input=text.encode(), capture_output=True)
-    stdout, stderr = run.stdout.decode(), run.stderr.decode()
-    assert run.returncode == exit_code, text
-    if exit_code == 0:
-        *lines, rest = stdout.split("\n")
-        assert rest == "" and "\r" not in stdout, text
-        assert list(csv.reader(lines, strict=True)) == list(rows_from(output)), text
-        assert stderr == "".join(re.findall(r"^Warning: .*\n", output, re.M)), text
-    elif exit_code == 1:
-        assert (stdout, stderr) == ("", output[output.index("No two-way band") :]), text
+def check_csv(text, full):
+    """`full` is the answer that the program gives for `text` without --csv."""
+    sheet = run(text, "--csv")
+    assert sheet.exit_code == full.exit_code, text
+    if full.exit_code == 0:
+        *lines, rest = sheet.output.split("\n")
+        assert rest == "" and "\r" not in sheet.output, text
+        assert list(csv.reader(lines, strict=True)) == list(rows_from(full.output)), text
+        assert sheet.errors == "".join(re.findall(r"^Warning: .*\n", full.output, re.M)), text
+    elif full.exit_code == 1:
+        message = full.output[full.output.index("No two-way band") :]
+        assert (sheet.output, sheet.errors) == ("", message), text
     else:
-        assert (stdout, stderr) == ("", errors), text
+        assert (sheet.output, sheet.errors) == ("", full.errors), text

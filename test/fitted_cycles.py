@@ -4,29 +4,16 @@
 It fits the greens a second at a time, types each cycle in with ordinary greens, and compares the
 shares as exact fractions. printed_plans.py checks the plans for such typed-in files.
 """
-import os
-import random
 import re
-import subprocess
 from collections import Counter, namedtuple
 from fractions import Fraction
 from math import ceil, floor
 
 from csv_answer import check_csv
-
-TENTH = Fraction(1, 10)
-rng = random.Random(1)
+from helpers import TENTH, Answer, between, near_whole_cars, rng, run, short, written
 
 # `key` is "green", "green at least" or "red". A plain signal's `all_red` is None.
 Site = namedtuple("Site", "key times all_red")
-
-
-def between(low, high, step=TENTH):
-    return rng.randint(int(low / step), int(high / step)) * step
-
-
-def written(*numbers):
-    return "/".join(f"{float(number):.1f}" for number in numbers)
 
 
 def road_file(cycles, sites, gaps):
@@ -43,10 +30,8 @@ def road_file(cycles, sites, gaps):
     return "\n".join(lines)
 
 
-def run(cycles, sites, gaps):
-    text = road_file(cycles, sites, gaps)
-    done = subprocess.run([os.environ["PROGRAM"]], input=text, capture_output=True, text=True)
-    return done.returncode, done.stdout, done.stderr
+def answer_for(cycles, sites, gaps):
+    return run(road_file(cycles, sites, gaps))
 
 
 def is_too_short(site, cycle):
@@ -85,10 +70,10 @@ def fitted(sites, gaps, cycle):
 
 
 def by_hand(cycles, sites, gaps):
-    """Returns the exit code, the output and the errors that this range should give."""
+    """Returns the answer that this range should give."""
     if any(is_too_short(site, cycles[-1]) for site in sites):
-        refusal = run(f"{written(cycles[-1])} s", sites, gaps)
-        assert refusal[:2] == (2, ""), refusal
+        refusal = answer_for(f"{written(cycles[-1])} s", sites, gaps)
+        assert (refusal.exit_code, refusal.output) == (2, ""), refusal
         return refusal
 
     lines, answers, shares = {}, {}, {}
@@ -97,8 +82,8 @@ def by_hand(cycles, sites, gaps):
         if misfits:
             lines[cycle] = f"too short for S{misfits[0]}."
             continue
-        answers[cycle] = run(f"{written(cycle)} s", fitted(sites, gaps, cycle), gaps)
-        widths = re.findall(r"band is (\S+) s wide", answers[cycle][1])
+        answers[cycle] = answer_for(f"{written(cycle)} s", fitted(sites, gaps, cycle), gaps)
+        widths = re.findall(r"band is (\S+) s wide", answers[cycle].output)
         if not widths:
             lines[cycle] = "no two-way band."
             continue
@@ -109,11 +94,11 @@ def by_hand(cycles, sites, gaps):
     shown = max(shares, key=lambda cycle: (shares[cycle], -cycle), default=cycles[-1])
     if shares:
         lines[shown] += " Chosen."
-    assert run(f"{written(shown)} s", sites, gaps) == answers[shown]
+    assert answer_for(f"{written(shown)} s", sites, gaps) == answers[shown]
 
-    listed = "".join(f"Cycle {written(c).removesuffix('.0')} s: {lines[c]}\n" for c in cycles)
+    listed = "".join(f"Cycle {short(c)} s: {lines[c]}\n" for c in cycles)
     exit_code, plan, errors = answers[shown]
-    return exit_code, f"{listed}\n{plan}", errors
+    return Answer(exit_code, f"{listed}\n{plan}", errors)
 
 
 def check_range(first, last, step, sites, gaps):
@@ -123,9 +108,9 @@ def check_range(first, last, step, sites, gaps):
         cycles.append(cycles[-1] + step)
     stated = f"{written(first)} to {written(last)} s, step {written(step)} s"
     expected = by_hand(cycles, sites, gaps)
-    assert run(stated, sites, gaps) == expected, (stated, sites, gaps)
-    check_csv(road_file(stated, sites, gaps), *expected)
-    return expected[0]
+    assert answer_for(stated, sites, gaps) == expected, (stated, sites, gaps)
+    check_csv(road_file(stated, sites, gaps), expected)
+    return expected.exit_code
 
 
 def draw_site(step):
@@ -138,10 +123,9 @@ def draw_site(step):
 
 
 def draw_gap():
-    """Most roads hold a whole number of cars, or miss it by a tenth of a meter."""
     if rng.random() < 0.3:
         return between(50, 900)
-    return 6 * rng.randint(1, 25) + rng.choice([-TENTH, 0, TENTH])
+    return near_whole_cars(1, 25)
 
 
 # Round numbers make for exact fits, and for ties.

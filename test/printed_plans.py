@@ -3,32 +3,20 @@
 
 It tries roads of a realistic size, and then a very long one with numbers at their limits.
 """
-import os
-import random
 import re
-import subprocess
 from collections import deque, namedtuple
 from fractions import Fraction
 from math import ceil, floor
 
 from csv_answer import check_csv
+from helpers import TENTH, between, near_whole_cars, rng, run, short, written
 
 DIRECTIONS = ["outbound", "inbound"]
 METERS_PER_SECOND = {"km/h": Fraction(1000, 3600), "mph": Fraction("1609.344") / 3600}
-TENTH = Fraction(1, 10)
-rng = random.Random(1)
 
 # `times` holds the driving time in each direction.
 Stretch = namedtuple("Stretch", "length times")
 NO_LANE = Stretch(0, [0, 0])
-
-
-def between(low, high):
-    return rng.randint(int(low * 10), int(high * 10)) * TENTH
-
-
-def written(*numbers):
-    return "/".join(f"{float(number):.1f}" for number in numbers)
 
 
 def stretch(length, slowest, fastest):
@@ -166,10 +154,6 @@ def check_chart(chart, sites, links, table, fronts):
     assert not chart.rows and not chart.notes
 
 
-def short(number):
-    return written(number).removesuffix(".0")
-
-
 def queue_warnings(sites, links):
     """Counts the cars that each lane's greens let in, and those that the road beyond can hold."""
     for at, (greens, lane, _) in enumerate(sites):
@@ -205,14 +189,14 @@ def band_warnings(widths):
 def check_road(count, cycle, new_link, new_lane, is_brief=False):
     """Returns whether the road has a two-way band."""
     text, sites, links = make_road(count, cycle, new_link, new_lane, is_brief)
-    run = subprocess.run([os.environ["PROGRAM"]], input=text, capture_output=True, text=True)
-    check_csv(text, run.returncode, run.stdout, run.stderr)
-    if run.stdout.startswith("No two-way band"):
-        assert run.returncode == 1 and "Warning" not in run.stdout
+    answer = run(text)
+    check_csv(text, answer)
+    if answer.output.startswith("No two-way band"):
+        assert answer.exit_code == 1 and "Warning" not in answer.output
         return False
-    assert run.returncode == 0, run.stderr
+    assert answer.exit_code == 0, answer.errors
 
-    table = re.findall(r"^S\d+ +(?:out|in)bound +(.*)$", run.stdout, re.M)
+    table = re.findall(r"^S\d+ +(?:out|in)bound +(.*)$", answer.output, re.M)
     rows = [[Fraction(cell) for cell in row.split()] for row in table]
     assert [row[0] for row in rows] == positions(sites, links)
 
@@ -221,7 +205,7 @@ def check_road(count, cycle, new_link, new_lane, is_brief=False):
         summary = re.search(
             rf"The {direction} band is (\S+) s wide, and passes (\S+) from (\S+) until (\S+)\.\n"
             r".*front by: (.*)\n.*back by:  (.*)\n",
-            run.stdout,
+            answer.output,
         )
         width, start, end = (Fraction(summary[group]) for group in (1, 3, 4))
         order = range(count) if side == 0 else range(count - 1, -1, -1)
@@ -253,9 +237,9 @@ def check_road(count, cycle, new_link, new_lane, is_brief=False):
     warnings = "".join(
         [*queue_warnings(sites, links), *amber_warnings(sites, rows), *band_warnings(widths)]
     )
-    assert run.stdout[summary.end() :] == (warnings and "\n" + warnings), text
+    assert answer.output[summary.end() :] == (warnings and "\n" + warnings), text
 
-    check_chart(Chart(run.stdout, cycle, widths, rows[-1][0]), sites, links, rows, fronts)
+    check_chart(Chart(answer.output, cycle, widths, rows[-1][0]), sites, links, rows, fronts)
     return True
 
 
@@ -296,7 +280,7 @@ found = [
     check_road(
         rng.randint(2, 5),
         between(90, 150),
-        lambda: stretch(6 * rng.randint(8, 26) + rng.choice([-TENTH, 0, TENTH]), 20, 70),
+        lambda: stretch(near_whole_cars(8, 26), 20, 70),
         lambda: stretch(between(10, 70), 20, 40),
     )
     for _ in range(300)
