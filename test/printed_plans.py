@@ -1,77 +1,16 @@
 #!/usr/bin/env python3
 """Checks what the built program prints against the rules, in exact fractions, chart and all.
 
-It tries roads of a realistic size, and then a very long one with numbers at their limits.
+Each try_ function at the end draws one kind of road, from everyday ones to those at the limits.
 """
 import re
-from collections import deque, namedtuple
+from collections import deque
 from fractions import Fraction
 from math import ceil, floor
 
 from csv_answer import check_csv
+from drawn_roads import DIRECTIONS, NO_LANE, arrivals, draw_road, draw_stretch, positions, road_file
 from helpers import TENTH, between, near_whole_cars, rng, run, short, written
-
-DIRECTIONS = ["outbound", "inbound"]
-METERS_PER_SECOND = {"km/h": Fraction(1000, 3600), "mph": Fraction("1609.344") / 3600}
-
-# `times` holds the driving time in each direction.
-Stretch = namedtuple("Stretch", "length times")
-NO_LANE = Stretch(0, [0, 0])
-
-
-def stretch(length, slowest, fastest):
-    """Returns a stretch's fields for the file, and the stretch."""
-    unit = rng.choice(list(METERS_PER_SECOND))
-    speeds = [between(slowest, fastest) for _ in DIRECTIONS]
-    fields = f"length {written(length)} m, speed {written(*speeds)} {unit}"
-    return fields, Stretch(length, [length / (speed * METERS_PER_SECOND[unit]) for speed in speeds])
-
-
-def make_road(count, cycle, new_link, new_lane, is_brief):
-    """If `is_brief`, lanes get greens, and other signals reds, of about a column of the chart."""
-    lines, sites, links = [f"cycle: {written(cycle)} s"], [], []
-    for at in range(count):
-        if at > 0:
-            fields, link = new_link()
-            lines.append(f"road: {fields}")
-            links.append(link)
-        shortest, longest = (2 * TENTH, cycle / 20) if is_brief else (cycle / 5, cycle / 3)
-        green = [between(shortest, longest) for _ in DIRECTIONS]
-        if rng.random() < 0.25:
-            green[1] = green[0]
-        if rng.random() < 0.5:
-            if is_brief:
-                green = [cycle - red for red in green]
-            lines.append(f"signal S{at}: green {written(*green)} s")
-            sites.append((green, NO_LANE, None))
-        else:
-            fields, lane = new_lane()
-            all_red = [ceil(time * 10) * TENTH + between(0, 1) for time in lane.times]
-            timings = f"green {written(*green)} s, all-red {written(*all_red)} s"
-            lines.append(f"single-lane S{at}: {fields}, {timings}")
-            sites.append((green, lane, all_red))
-    return "\n".join(lines), sites, links
-
-
-def positions(sites, links):
-    """Returns where each signal stands, with each site's outbound one before its inbound one."""
-    found, distance = [], 0
-    for at, (_, lane, _) in enumerate(sites):
-        distance += links[at - 1].length if at > 0 else 0
-        found += [distance, distance + lane.length]
-        distance += lane.length
-    return found
-
-
-def arrivals(sites, links, side):
-    """Returns the time to drive from this direction's first signal to each site's."""
-    order = range(len(sites)) if side == 0 else range(len(sites) - 1, -1, -1)
-    found, time = {}, 0
-    for at in order:
-        found[at] = time
-        if at != order[-1]:
-            time += sites[at][1].times[side] + links[at - side].times[side]
-    return found
 
 
 class Chart:
@@ -139,10 +78,11 @@ class Chart:
 def check_chart(chart, sites, links, table, fronts):
     """`fronts[side][at]` is when the first car of a band reaches its signal at a site."""
     chart.check_axis()
-    for at, (greens, lane, _) in enumerate(sites):
+    for at, site in enumerate(sites):
+        greens, lane = site.greens, site.lane
         outbound, inbound = fronts[0][at], fronts[1][at]
         if at > 0:
-            left_last_site = fronts[0][at - 1] + sites[at - 1][1].times[0]
+            left_last_site = fronts[0][at - 1] + sites[at - 1].lane.times[0]
             chart.check_stretch(links[at - 1], [left_last_site, inbound + lane.times[1]], False)
         if lane is NO_LANE and greens[0] == greens[1]:
             chart.check_signal([f"S{at}"], *table[2 * at][:3], [outbound, inbound])
@@ -156,7 +96,8 @@ def check_chart(chart, sites, links, table, fronts):
 
 def queue_warnings(sites, links):
     """Counts the cars that each lane's greens let in, and those that the road beyond can hold."""
-    for at, (greens, lane, _) in enumerate(sites):
+    for at, site in enumerate(sites):
+        greens, lane = site.greens, site.lane
         for side, following in enumerate([at + 1, at - 1]):
             if lane is NO_LANE or following not in range(len(sites)):
                 continue
@@ -170,7 +111,8 @@ def queue_warnings(sites, links):
 
 def amber_warnings(sites, rows):
     """Sends a car into each lane as its amber ends, and sees if it's out before the all-red is."""
-    for at, (_, lane, _) in enumerate(sites):
+    for at, site in enumerate(sites):
+        lane = site.lane
         for side, direction in enumerate(DIRECTIONS):
             leaves, all_red = 3 + lane.times[side], rows[2 * at + side][-1]
             if lane is not NO_LANE and leaves > all_red:
@@ -186,9 +128,10 @@ def band_warnings(widths):
             yield f"Warning: the {direction} band is only {written(width)} s wide.\n"
 
 
-def check_road(count, cycle, new_link, new_lane, is_brief=False):
+def check_road(road):
     """Returns whether the road has a two-way band."""
-    text, sites, links = make_road(count, cycle, new_link, new_lane, is_brief)
+    cycle, sites, links = road
+    text, count = road_file(road), len(sites)
     answer = run(text)
     check_csv(text, answer)
     if answer.output.startswith("No two-way band"):
@@ -198,7 +141,7 @@ def check_road(count, cycle, new_link, new_lane, is_brief=False):
 
     table = re.findall(r"^S\d+ +(?:out|in)bound +(.*)$", answer.output, re.M)
     rows = [[Fraction(cell) for cell in row.split()] for row in table]
-    assert [row[0] for row in rows] == positions(sites, links)
+    assert [row[0] for row in rows] == [distance for pair in positions(road) for distance in pair]
 
     widths, fronts = [], []
     for side, direction in enumerate(DIRECTIONS):
@@ -212,10 +155,10 @@ def check_road(count, cycle, new_link, new_lane, is_brief=False):
         assert width > 0 and (start + width) % cycle == end and summary[2] == f"S{order[0]}"
 
         widths.append(width)
-        fronts.append({at: start + time for at, time in arrivals(sites, links, side).items()})
+        fronts.append([start + time for time in arrivals(road, side)])
         front, back = set(), set()
         for at in order:
-            greens, _, all_red = sites[at]
+            greens, all_red = sites[at].greens, sites[at].all_reds
             _, offset, green, green_ends, *rest = rows[2 * at + side]
             opposing = rows[2 * at + 1 - side][1]
             assert green == greens[side] and green_ends == (offset + green) % cycle
@@ -243,67 +186,53 @@ def check_road(count, cycle, new_link, new_lane, is_brief=False):
     return True
 
 
-found = [
-    check_road(
-        rng.randint(1, 8),
-        between(90, 150),
-        lambda: stretch(between(50, 900), 20, 70),
-        lambda: stretch(between(10, 70), 20, 40),
+def try_everyday_roads():
+    found = [check_road(draw_road(rng.randint(1, 8), between(90, 150))) for _ in range(300)]
+    assert True in found and False in found
+
+
+def try_a_very_long_road():
+    def longest():
+        return draw_stretch(1_000_000, 100_000, 1_000_000)
+
+    assert check_road(draw_road(2000, Fraction(1_000_000), longest, longest))
+
+
+def try_the_longest_and_shortest_drives():
+    road = draw_road(
+        2,
+        Fraction(1_000_000),
+        new_link=lambda: draw_stretch(1_000_000, TENTH, TENTH),
+        new_lane=lambda: draw_stretch(TENTH, 1_000_000, 1_000_000),
     )
-    for _ in range(300)
-]
-assert True in found and False in found
+    assert check_road(road)
 
-assert check_road(
-    2000,
-    Fraction(1_000_000),
-    lambda: stretch(1_000_000, 100_000, 1_000_000),
-    lambda: stretch(1_000_000, 100_000, 1_000_000),
-)
-assert check_road(
-    2,
-    Fraction(1_000_000),
-    lambda: stretch(1_000_000, TENTH, TENTH),
-    lambda: stretch(TENTH, 1_000_000, 1_000_000),
-)
 
-# The longest labels that the time axis can have.
-assert check_road(
-    3,
-    Fraction("999999.9"),
-    lambda: stretch(between(50, 900), 20, 70),
-    lambda: stretch(between(10, 70), 20, 40),
-)
+def try_the_longest_axis_labels():
+    assert check_road(draw_road(3, Fraction("999999.9")))
 
-# Sites that are close, on roads that hold a whole number of cars or miss it by a tenth of a meter.
-found = [
-    check_road(
-        rng.randint(2, 5),
-        between(90, 150),
-        lambda: stretch(near_whole_cars(8, 26), 20, 70),
-        lambda: stretch(between(10, 70), 20, 40),
-    )
-    for _ in range(300)
-]
-assert True in found and False in found
 
-# The longest queues, on the shortest roads.
-assert check_road(
-    200,
-    Fraction(1_000_000),
-    lambda: stretch(TENTH, 20, 70),
-    lambda: stretch(between(10, 70), 20, 40),
-)
+def try_queues_that_nearly_fit():
+    def close():
+        return draw_stretch(near_whole_cars(8, 26), 20, 70)
 
-# Greens and reds that may fall between two columns.
-found = [
-    check_road(
-        rng.randint(1, 5),
-        between(90, 400),
-        lambda: stretch(between(50, 900), 20, 70),
-        lambda: stretch(between(10, 70), 20, 40),
-        is_brief=True,
-    )
-    for _ in range(300)
-]
-assert found.count(True) > 100
+    found = [check_road(draw_road(rng.randint(2, 5), between(90, 150), close)) for _ in range(300)]
+    assert True in found and False in found
+
+
+def try_the_longest_queues_on_the_shortest_roads():
+    assert check_road(draw_road(200, Fraction(1_000_000), lambda: draw_stretch(TENTH, 20, 70)))
+
+
+def try_greens_and_reds_between_two_columns():
+    roads = [draw_road(rng.randint(1, 5), between(90, 400), is_brief=True) for _ in range(300)]
+    assert [check_road(road) for road in roads].count(True) > 100
+
+
+try_everyday_roads()
+try_a_very_long_road()
+try_the_longest_and_shortest_drives()
+try_the_longest_axis_labels()
+try_queues_that_nearly_fit()
+try_the_longest_queues_on_the_shortest_roads()
+try_greens_and_reds_between_two_columns()
