@@ -4,13 +4,19 @@
 Each try_ function at the end draws one kind of road, from everyday ones to those at the limits.
 """
 import re
-from collections import deque
+from collections import deque, namedtuple
 from fractions import Fraction
 from math import ceil, floor
 
 from csv_answer import check_csv
 from drawn_roads import DIRECTIONS, NO_LANE, arrivals, draw_road, draw_stretch, positions, road_file
 from helpers import TENTH, between, near_whole_cars, rng, run, short, written
+
+# The figures in a row of the table. A plain signal's has no all-red.
+Row = namedtuple("Row", "distance offset green green_ends all_red", defaults=[None])
+
+# A band's summary. `fronts[at]` is when its first car reaches a site, going by the stated speeds.
+Band = namedtuple("Band", "width first_site start end front_pinches back_pinches text_after fronts")
 
 
 class Chart:
@@ -44,14 +50,14 @@ class Chart:
         cells = frame[1:-1]
         return label.split(), cells, [[cell in marks for cell in cells] for marks in ("\\X", "/X")]
 
-    def check_signal(self, name, distance, offset, green, fronts):
-        """`fronts` has None for a direction that this signal doesn't face."""
+    def check_signal(self, name, row, fronts):
+        """`row` is the table's. `fronts` has None for a direction that this signal doesn't face."""
         label, cells, marked = self.next_row("|")
-        assert label[:-1] == name and Fraction(label[-1]) == distance, label
-        is_green = self.columns_during(int(offset * 10), int(green * 10))
+        assert label[:-1] == name and Fraction(label[-1]) == row.distance, label
+        is_green = self.columns_during(int(row.offset * 10), int(row.green * 10))
         assert [cell != "#" for cell in cells] == is_green, label
         if len(set(is_green)) == 1:
-            times = [written(offset), written((offset + green) * 10 % self.cycle * TENTH)]
+            times = [written(row.offset), written(row.green_ends)]
             color, (start, end) = ("red", times[::-1]) if is_green[0] else ("green", times)
             note = f"Too short to draw: the {color} at {' '.join(name)}, from {start} until {end}."
             assert self.notes and self.notes.popleft() == note, note
@@ -75,114 +81,146 @@ class Chart:
                 assert marked[side] == self.columns_during(front, width), cells
 
 
-def check_chart(chart, sites, links, table, fronts):
-    """`fronts[side][at]` is when the first car of a band reaches its signal at a site."""
+def check_chart(road, table, bands, output):
+    chart = Chart(output, road.cycle, [band.width for band in bands], positions(road)[-1][1])
     chart.check_axis()
-    for at, site in enumerate(sites):
-        greens, lane = site.greens, site.lane
-        outbound, inbound = fronts[0][at], fronts[1][at]
+    for at, (site, rows) in enumerate(zip(road.sites, table)):
+        outbound, inbound = (band.fronts[at] for band in bands)
         if at > 0:
-            left_last_site = fronts[0][at - 1] + sites[at - 1].lane.times[0]
-            chart.check_stretch(links[at - 1], [left_last_site, inbound + lane.times[1]], False)
-        if lane is NO_LANE and greens[0] == greens[1]:
-            chart.check_signal([f"S{at}"], *table[2 * at][:3], [outbound, inbound])
+            left_last_site = bands[0].fronts[at - 1] + road.sites[at - 1].lane.times[0]
+            entering = [left_last_site, inbound + site.lane.times[1]]
+            chart.check_stretch(road.links[at - 1], entering, is_lane=False)
+        if site.lane is NO_LANE and site.greens[0] == site.greens[1]:
+            chart.check_signal([site.name], rows[0], [outbound, inbound])
             continue
-        chart.check_signal([f"S{at}", "(out)"], *table[2 * at][:3], [outbound, None])
-        if lane is not NO_LANE:
-            chart.check_stretch(lane, [outbound, inbound], True)
-        chart.check_signal([f"S{at}", "(in)"], *table[2 * at + 1][:3], [None, inbound])
+        chart.check_signal([site.name, "(out)"], rows[0], [outbound, None])
+        if site.lane is not NO_LANE:
+            chart.check_stretch(site.lane, [outbound, inbound], is_lane=True)
+        chart.check_signal([site.name, "(in)"], rows[1], [None, inbound])
     assert not chart.rows and not chart.notes
 
 
-def queue_warnings(sites, links):
+def read_table(output):
+    """Returns a pair of rows for each site."""
+    lines = re.findall(r"^S\d+ +(?:out|in)bound +(.*)$", output, re.M)
+    rows = [Row(*map(Fraction, line.split())) for line in lines]
+    return [rows[at : at + 2] for at in range(0, len(rows), 2)]
+
+
+def read_band(road, side, output):
+    summary = re.search(
+        rf"The {DIRECTIONS[side]} band is (?P<width>\S+) s wide, "
+        r"and passes (?P<first>\S+) from (?P<start>\S+) until (?P<end>\S+)\.\n"
+        r".*front by: (?P<front>.*)\n.*back by:  (?P<back>.*)\n",
+        output,
+    )
+    start = Fraction(summary["start"])
+    return Band(
+        width=Fraction(summary["width"]),
+        first_site=summary["first"],
+        start=start,
+        end=Fraction(summary["end"]),
+        front_pinches=set(summary["front"].split(", ")),
+        back_pinches=set(summary["back"].split(", ")),
+        text_after=output[summary.end() :],
+        fronts=[start + time for time in arrivals(road, side)],
+    )
+
+
+def check_table(road, table):
+    assert [[row.distance for row in rows] for rows in table] == positions(road)
+    for site, rows in zip(road.sites, table):
+        for side, row in enumerate(rows):
+            opposing = rows[1 - side]
+            assert row.green == site.greens[side]
+            assert row.green_ends == (row.offset + row.green) % road.cycle
+            if site.lane is NO_LANE:
+                assert row.all_red is None and row.offset == opposing.offset
+            else:
+                assert row.all_red == (opposing.offset - row.offset) % road.cycle - row.green
+                assert row.all_red >= site.all_reds[side]
+
+
+def spare_green(road, table, side, band):
+    """Yields each site's name, and how much of its green is left before and after the band."""
+    for site, rows, front in zip(road.sites, table, band.fronts):
+        before = (front - rows[side].offset) % road.cycle
+        yield site.name, before, rows[side].green - before - band.width
+
+
+def check_band(road, table, side, band):
+    assert band.width > 0 and (band.start + band.width) % road.cycle == band.end
+    assert band.first_site == road.sites[0 if side == 0 else -1].name
+    for name, _, after in spare_green(road, table, side, band):
+        assert after >= 0, f"an {DIRECTIONS[side]} car meets red at {name}:\n{road_file(road)}"
+
+
+def check_pinches(road, table, side, band):
+    spare = list(spare_green(road, table, side, band))
+    assert band.front_pinches == {name for name, before, _ in spare if before < TENTH}
+    assert band.back_pinches == {name for name, _, after in spare if after < TENTH}
+
+
+def queue_warnings(road):
     """Counts the cars that each lane's greens let in, and those that the road beyond can hold."""
-    for at, site in enumerate(sites):
-        greens, lane = site.greens, site.lane
+    for at, site in enumerate(road.sites):
         for side, following in enumerate([at + 1, at - 1]):
-            if lane is NO_LANE or following not in range(len(sites)):
+            if site.lane is NO_LANE or following not in range(len(road.sites)):
                 continue
-            cars, room = ceil(greens[side] / 2), links[min(at, following)].length
+            cars, room = ceil(site.greens[side] / 2), road.links[min(at, following)].length
             if cars > room // 6:
                 yield (
-                    f"Warning: the {DIRECTIONS[side]} queue at S{following} could back into S{at}: "
+                    f"Warning: the {DIRECTIONS[side]} queue at {road.sites[following].name} "
+                    f"could back into {site.name}: "
                     f"it needs {short(6 * cars)} m, and has {short(room)} m.\n"
                 )
 
 
-def amber_warnings(sites, rows):
+def amber_warnings(road, table):
     """Sends a car into each lane as its amber ends, and sees if it's out before the all-red is."""
-    for at, site in enumerate(sites):
-        lane = site.lane
+    for site, rows in zip(road.sites, table):
         for side, direction in enumerate(DIRECTIONS):
-            leaves, all_red = 3 + lane.times[side], rows[2 * at + side][-1]
-            if lane is not NO_LANE and leaves > all_red:
+            leaves, all_red = 3 + site.lane.times[side], rows[side].all_red
+            if site.lane is not NO_LANE and leaves > all_red:
                 yield (
-                    f"Warning: the {direction} all-red at S{at} leaves too little for amber: "
+                    f"Warning: the {direction} all-red at {site.name} leaves too little for amber: "
                     f"it needs {short(ceil(leaves * 10) * TENTH)} s, and has {short(all_red)} s.\n"
                 )
 
 
-def band_warnings(widths):
-    for direction, width in zip(DIRECTIONS, widths):
-        if width < 2:
-            yield f"Warning: the {direction} band is only {written(width)} s wide.\n"
+def band_warnings(bands):
+    for direction, band in zip(DIRECTIONS, bands):
+        if band.width < 2:
+            yield f"Warning: the {direction} band is only {written(band.width)} s wide.\n"
+
+
+def check_warnings(road, table, bands):
+    """Nothing else follows the last band's summary."""
+    warnings = "".join([*queue_warnings(road), *amber_warnings(road, table), *band_warnings(bands)])
+    assert bands[-1].text_after == (warnings and "\n" + warnings), road_file(road)
+
+
+def check_plan(road, output):
+    table = read_table(output)
+    bands = [read_band(road, side, output) for side in range(2)]
+    check_table(road, table)
+    for side, band in enumerate(bands):
+        check_band(road, table, side, band)
+        check_pinches(road, table, side, band)
+    check_warnings(road, table, bands)
+    check_chart(road, table, bands, output)
 
 
 def check_road(road):
     """Returns whether the road has a two-way band."""
-    cycle, sites, links = road
-    text, count = road_file(road), len(sites)
+    text = road_file(road)
     answer = run(text)
     check_csv(text, answer)
     if answer.output.startswith("No two-way band"):
         assert answer.exit_code == 1 and "Warning" not in answer.output
         return False
     assert answer.exit_code == 0, answer.errors
-
-    table = re.findall(r"^S\d+ +(?:out|in)bound +(.*)$", answer.output, re.M)
-    rows = [[Fraction(cell) for cell in row.split()] for row in table]
-    assert [row[0] for row in rows] == [distance for pair in positions(road) for distance in pair]
-
-    widths, fronts = [], []
-    for side, direction in enumerate(DIRECTIONS):
-        summary = re.search(
-            rf"The {direction} band is (\S+) s wide, and passes (\S+) from (\S+) until (\S+)\.\n"
-            r".*front by: (.*)\n.*back by:  (.*)\n",
-            answer.output,
-        )
-        width, start, end = (Fraction(summary[group]) for group in (1, 3, 4))
-        order = range(count) if side == 0 else range(count - 1, -1, -1)
-        assert width > 0 and (start + width) % cycle == end and summary[2] == f"S{order[0]}"
-
-        widths.append(width)
-        fronts.append([start + time for time in arrivals(road, side)])
-        front, back = set(), set()
-        for at in order:
-            greens, all_red = sites[at].greens, sites[at].all_reds
-            _, offset, green, green_ends, *rest = rows[2 * at + side]
-            opposing = rows[2 * at + 1 - side][1]
-            assert green == greens[side] and green_ends == (offset + green) % cycle
-            if all_red:
-                assert rest == [(opposing - offset) % cycle - green] and rest[0] >= all_red[side]
-            else:
-                assert rest == [] and offset == opposing
-
-            before = (fronts[side][at] - offset) % cycle
-            after = green - before - width
-            assert after >= 0, f"an {direction} car meets red at S{at}:\n{text}"
-            if before < TENTH:
-                front.add(f"S{at}")
-            if after < TENTH:
-                back.add(f"S{at}")
-        assert (front, back) == (set(summary[5].split(", ")), set(summary[6].split(", ")))
-
-    # Nothing else follows the last band's summary.
-    warnings = "".join(
-        [*queue_warnings(sites, links), *amber_warnings(sites, rows), *band_warnings(widths)]
-    )
-    assert answer.output[summary.end() :] == (warnings and "\n" + warnings), text
-
-    check_chart(Chart(answer.output, cycle, widths, rows[-1][0]), sites, links, rows, fronts)
+    check_plan(road, answer.output)
     return True
 
 
