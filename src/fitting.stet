@@ -1,6 +1,6 @@
 // Works out every green of a scheme for one cycle.
 import ./queues { cars_let_in, could_back_into, next_site, queue_length }
-import ./road { Both, Direction, Road, Site, Span, Tenths }
+import ./road { Both, Direction, Road, Site, Span, Tenths, road_beyond }
 import ./scheme { Scheme, all_fit, fits }
 
 const second = 10  // tenths
@@ -20,8 +20,8 @@ fn growth_limit(scheme: Scheme, at: Size, direction: Direction, spare: Span) -> 
   claim result <= spare and can_grow(scheme, at, direction, result)
   claim result == spare or not can_grow(scheme, at, direction, result + 1)
 
-  link = scheme.links.get(if direction is :outbound { at } else { at - 1 }) else return spare
-  longest = queues.longest_green(link.length)
+  beyond = road_beyond(scheme.links, at, direction) else return spare
+  longest = queues.longest_green(beyond.length)
   stated = scheme.sites[at].times.get(direction)
   if stated > longest { 0 } else { min((longest - stated) / second, spare) }
 }

@@ -1,7 +1,7 @@
 // Finds where the cars that a single lane's green lets in may not all fit on the road beyond it.
 //
 // The planner gives no traffic volumes, so every green is taken to be full. Offsets play no part.
-import ./road { Direction, Road, Span, Tenths, position }
+import ./road { Direction, Road, Span, Tenths, position, road_beyond }
 
 const time_per_car = 20  // tenths of a second
 const car_length = 60    // tenths of a meter
@@ -20,12 +20,12 @@ pub fn overflow(road: Road, at: Size, direction: Direction) -> Overflow? {
   }
 
   site = road.sites[at]
-  next = if direction is :outbound { at + 1 } else { at - 1 }
-  if site.lane is none or not (0 <= next < road.sites.size) { return none }
+  if site.lane is none { return none }
 
+  beyond = try road_beyond(road.links, at, direction)
   needed = site.green.get(direction).ceil_div(time_per_car) * car_length
-  room = road.links[min(at, next)].length
-  if room < needed { Overflow { waits_at: next, needed, room } } else { none }
+  if needed <= beyond.length { return none }
+  Overflow { waits_at: beyond.next_site, needed, room: beyond.length }
 }
 
 // Returns the longest green whose cars all fit on a road of this length.

@@ -126,6 +126,20 @@ pub fn Road.first_site(self, direction: Direction) -> read Site {
   }
 }
 
+// The link on which cars leave a site, and the site that it takes them to.
+pub data RoadBeyond { length: Tenths, next_site: Size }
+
+// Returns none at the last site that this direction's traffic meets.
+pub fn road_beyond(links: [Stretch], at: Size, direction: Direction) -> RoadBeyond? {
+  proved require at <= links.size
+
+  match direction {
+    :outbound if at < links.size => RoadBeyond { length: links[at].length, next_site: at + 1 }
+    :inbound if at > 0 => RoadBeyond { length: links[at - 1].length, next_site: at - 1 }
+    else => none
+  }
+}
+
 pub spec fn name_of(road: Road, at: Int) -> [u8] {
   if 0 <= at < road.sites.size { road.sites[at].name } else { [] }
 }
