@@ -3,7 +3,7 @@
 // Each column shows a single instant, so two things that take turns never seem to overlap.
 import unicode
 import ./numbers { fixed, short }
-import ./plans { Plan, is_on_the_clock }
+import ./plans { Plan, green_end, is_on_the_clock }
 import ./road { Both, Direction, Fraction, Road, Span, Stretch, Tenths }
 import ./travel
 
@@ -145,7 +145,7 @@ fn Canvas.note(self, label: Str, light: Light) -> Text {
   }
 
   if has_green and has_red { return "" }
-  ends = (light.offset + light.green) % @cycle
+  ends = green_end(light.offset, light.green, @cycle)
   (color, from, until) = if has_red {
     ("green", light.offset, ends)
   } else {

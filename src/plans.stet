@@ -3,7 +3,7 @@
 // All times are in tenths of a second, on a clock that all the signals
 // share and that wraps around at the cycle.
 import ./clock { wrap_part, wrapped }
-import ./road { Both, Direction, Road, Site, Stretch, clears }
+import ./road { Both, Direction, Road, Site, Span, Stretch, Tenths, clears }
 import ./travel { ExactTime, exact_time, rounded_down, rounded_up }
 
 // The cars that pass their first signal at `start` or later, and before `start + width`.
@@ -26,6 +26,13 @@ pub spec fn shows_green(road: Road, plan: Plan, at: Int, direction: Direction, t
       road.sites[at].green.get(direction),
       road.cycle,
     )
+}
+
+// Returns the time on the clock at which a signal stops being green.
+pub fn green_end(offset: Span, green: Tenths, cycle: Tenths) -> Span {
+  claim result == wrapped(offset + green, cycle)
+
+  (offset + green) % cycle
 }
 
 // A lane's signals take turns, with the all-reds between them. Other signals turn green together.
@@ -59,7 +66,7 @@ pub fn Plan.all_red(self, road: Road, at: Size, direction: Direction) -> Int {
   offset = @offsets[at].get(direction)
   green = road.sites[at].green.get(direction)
   opposing_green = @offsets[at].get(direction.opposite())
-  (opposing_green - (offset + green) % road.cycle).floor_mod(road.cycle)
+  (opposing_green - green_end(offset, green, road.cycle)).floor_mod(road.cycle)
 }
 
 // A signal that's `drive` away is green in every tenth in which one of the band's cars reaches it.

@@ -2,7 +2,7 @@
 import unicode
 import ./clock { wrapped }
 import ./numbers { fixed, fixed_text, short, short_text }
-import ./plans { Plan, all_red_after, is_on_the_clock, is_safe }
+import ./plans { Plan, all_red_after, green_end, is_on_the_clock, is_safe }
 import ./road { Direction, Road, position }
 
 const headings: List<Text> = [
@@ -65,14 +65,13 @@ fn row_for(road: Road, plan: Plan, at: Size, direction: Direction, distance: Int
   site = road.sites[at]
   offset = plan.offsets[at].get(direction)
   green = site.green.get(direction)
-  green_ends = (offset + green) % road.cycle
   var row: List<Text> = [
     site.name,
     direction.name,
     short(distance),
     fixed(offset),
     fixed(green),
-    fixed(green_ends),
+    fixed(green_end(offset, green, road.cycle)),
   ]
   if site.lane is not none { row.push(fixed(plan.all_red(road, at, direction))) }
   row
