@@ -14,7 +14,15 @@ import ./search
 import ./spreadsheet
 import ./warnings
 
-const no_band = """
+// The claims below give these as numbers, so that a slip here can't go unnoticed.
+table Exit    | code: u8 {
+  planned     | 0
+  no_band     | 1
+  bad_input   | 2
+  output_lost | 3
+}
+
+const no_band_message = """
   No two-way band: no safe offsets let cars through in both directions without stopping.
   Try another cycle, longer greens or other speeds.
 
@@ -62,13 +70,16 @@ fn read_input(file: cli.FileOrDash?) -> Text {
   input.into_text() else fail Mistake { line: none, message: "the input isn't UTF-8 text" }
 }
 
-fn complain(exit_code: u8, message: Str) -> u8 {
-  io.report(exit_code, "greenwave: {system.unquoted_line(message)}")
+fn complain(exit: Exit, message: Str) -> u8 {
+  io.report(exit.code, "greenwave: {system.unquoted_line(message)}")
 }
 
-fn print(text: Str, exit_code: u8) -> u8 {
-  io.with_stdout(add => add(text)) catch e { return complain(3, "the output is incomplete: {e}") }
-  exit_code
+fn print(text: Str, exit: Exit) -> u8 {
+  io.with_stdout(add => add(text)) catch e {
+    return complain(:output_lost, "the output is incomplete: {e}")
+  }
+
+  exit.code
 }
 
 fn print_answer(scheme: Scheme) -> u8 {
@@ -83,13 +94,13 @@ fn print_answer(scheme: Scheme) -> u8 {
   }
 
   claim if result == 1 {
-    found.chosen is none and io.printed() == cycle_list.list_text(scheme, found) + no_band
+    found.chosen is none and io.printed() == cycle_list.list_text(scheme, found) + no_band_message
   }
 
   findings = search.best_cycle(scheme)
   list = cycle_list.describe(scheme, findings)
-  best = findings.chosen else return print(list + no_band, 1)
-  print(list + report.describe(best.road, best.plan), 0)
+  best = findings.chosen else return print(list + no_band_message, :no_band)
+  print(list + report.describe(best.road, best.plan), :planned)
 }
 
 spec fn sent_to_stderr() -> [u8] { Stderr.write.calls.flat_map(call => call.args.bytes) }
@@ -116,18 +127,18 @@ fn print_csv(scheme: Scheme) -> u8 {
   }
 
   claim if result == 1 {
-    found.chosen is none and io.printed() == "" and sent_to_stderr() == no_band
+    found.chosen is none and io.printed() == "" and sent_to_stderr() == no_band_message
   }
 
   best = search.best_cycle(scheme).chosen else {
-    _ = Stderr.write(no_band)
-    return 1
+    _ = Stderr.write(no_band_message)
+    return Exit.no_band.code
   }
 
-  exit_code = print(spreadsheet.describe(best.road, best.plan), 0)
+  exit_code = print(spreadsheet.describe(best.road, best.plan), :planned)
   lines = warnings.describe(best.road, best.plan)
-  if exit_code != 0 or lines.is_empty() { return exit_code }
-  if Stderr.write(lines) is :done { 0 } else { 3 }
+  if exit_code != Exit.planned.code or lines.is_empty() { return exit_code }
+  if Stderr.write(lines) is :done { Exit.planned.code } else { Exit.output_lost.code }
 }
 
 fn main() -> u8 {
@@ -159,9 +170,9 @@ fn main() -> u8 {
   options = cli.read<Options>("greenwave") catch e { return cli.report(e) }
   scheme = road_file.parse(read_input(options.file)) catch e {
     return match e {
-      Mistake { line: some(line), message } => complain(2, "line {line}: {message}")
-      Mistake { line: none, message } => complain(2, message)
-      io.Error(error) => complain(2, "{error}")
+      Mistake { line: some(line), message } => complain(:bad_input, "line {line}: {message}")
+      Mistake { line: none, message } => complain(:bad_input, message)
+      io.Error(error) => complain(:bad_input, "{error}")
     }
   }
 

@@ -1,6 +1,6 @@
 // These tests run the real main on a simulated machine, as do those in end_to_end/.
 import server/scenarios { CommandResult, run_command, start_command }
-import ./end_to_end/answers { no_band_message, warnings_of }
+import ./end_to_end/answers { no_band_lines, warnings_of }
 import ./end_to_end/roads { gate_and_bridge, two_signals, valley, valley_range }
 
 with scenarios
@@ -133,7 +133,7 @@ test "reads a file from Windows, with comments, a leading zero and its fields in
 test "says so if there's no two-way band" {
   input = two_signals(green: "15")
   with_tool(() => {
-    expect run_command("", input: input) == CommandResult { exit_code: 1, stdout: no_band_message }
+    expect run_command("", input: input) == CommandResult { exit_code: 1, stdout: no_band_lines }
   })
 }
 

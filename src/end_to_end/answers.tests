@@ -34,7 +34,7 @@ pub fn refusal(message: Str) -> CommandResult {
 }
 
 // The message is written out here, so that a slip in main's own text is noticed.
-pub const no_band_message = """
+pub const no_band_lines = """
   No two-way band: no safe offsets let cars through in both directions without stopping.
   Try another cycle, longer greens or other speeds.
 

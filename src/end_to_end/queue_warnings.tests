@@ -1,7 +1,7 @@
 // The warnings of a queue that could back into a single lane.
 import server/scenarios { CommandResult, run_command, write_file }
 import /src/main { with_tool }
-import ./answers { bands_of, ending_of, no_band_message, queue_warnings_of }
+import ./answers { bands_of, ending_of, no_band_lines, queue_warnings_of }
 import ./roads { lanes_with_no_band, three_lanes, two_lanes }
 
 with scenarios
@@ -209,6 +209,6 @@ test "cars that leave a plain signal get no warning, and no empty line is added"
 test "a road with no two-way band gets no warnings" {
   input = lanes_with_no_band("80 s")
   with_tool(() => {
-    expect run_command("", input: input) == CommandResult { exit_code: 1, stdout: no_band_message }
+    expect run_command("", input: input) == CommandResult { exit_code: 1, stdout: no_band_lines }
   })
 }

@@ -1,7 +1,7 @@
 // What --csv prints.
 import server/scenarios { CommandResult, run_command, write_file }
 import /src/main { with_tool }
-import ./answers { no_band_message, warnings_of }
+import ./answers { no_band_lines, warnings_of }
 import ./roads { odd_names, tight_valley, tight_valley_range, two_lanes, two_signals }
 
 with scenarios
@@ -101,7 +101,7 @@ test "--csv sends warnings to standard error" {
 test "--csv says on standard error that there's no two-way band" {
   single = two_signals(green: "15")
   range = two_signals(green: "10", cycle: "50 to 70 s, step 10 s")
-  expected = CommandResult { exit_code: 1, stderr: no_band_message }
+  expected = CommandResult { exit_code: 1, stderr: no_band_lines }
   with_tool(() => {
     expect run_command("--csv", input: single) == expected
     expect run_command("--csv", input: range) == expected
