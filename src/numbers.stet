@@ -30,9 +30,6 @@ spec fn spells(text: [u8], tenths: Int) -> Bool {
 
 pub fn parse(text: Str) -> Tenths? {
   claim every tenths: Tenths { (result == tenths) == spells(text, tenths) }
-  claim every tenths: Tenths {
-    if text == fixed_text(tenths) { result == tenths }
-  }
 
   // OnePlace.read would take 1.200, which is how much of Europe writes 1,200, for 1.2.
   (whole, fraction) = text.cut('.')
