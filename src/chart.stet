@@ -4,7 +4,7 @@
 import unicode
 import ./numbers { fixed, short }
 import ./plans { Plan, green_end, is_on_the_clock }
-import ./road { Both, Direction, Fraction, Road, Span, Stretch, Tenths }
+import ./road { Both, Direction, Fraction, Road, Site, Span, Stretch, Tenths }
 import ./travel
 
 const columns_per_cycle = 32
@@ -19,8 +19,16 @@ type Column = Int where 0 <= it < columns
 
 type Scene = signal(Light) | lane | open_road
 
-// The directions that a signal faces share its green.
-data Light { offset: Span, green: Tenths, facing: List<Direction> }
+// One row serves both of a plain signal's directions, if their offsets and greens are the same.
+table Facing | suffix: Str | timed_as: Direction {
+  both_ways  | ""          | :outbound
+  outbound   | " (out)"    | :outbound
+  inbound    | " (in)"     | :inbound
+}
+
+fn Facing.has(self, direction: Direction) -> Bool { self is :both_ways or @timed_as == direction }
+
+data Light { offset: Span, green: Tenths, facing: Facing }
 
 // `below` leads to the next row, unless that's at the same place.
 data Row { name: Text = "", distance: Text = "", scene: Scene, below: Step? }
@@ -66,37 +74,42 @@ fn lay_out(road: Road, plan: Plan) -> List<Row> {
   road_length = positions[positions.size - 1].inbound
   var rows = List<Row>()
   for at, site in road.sites {
-    lane = if site.lane is some(works) { Step(works.stretch, road_length) } else { none }
-    link = if at < road.links.size { Step(road.links[at], road_length) } else { none }
-    offsets = plan.offsets[at]
-    near_end = short(positions[at].outbound)
-    if lane is none and site.green.outbound == site.green.inbound {
-      both = Light { offset: offsets.outbound, green: site.green.outbound, facing: Direction.all }
-      rows.push(Row { name: site.name, distance: near_end, scene: :signal(both), below: link })
+    lane_step = if site.lane is some(lane) { Step(lane.stretch, road_length) } else { none }
+    link_step = if at < road.links.size { Step(road.links[at], road_length) } else { none }
+    if site.lane is none and site.green.outbound == site.green.inbound {
+      rows.push(signal_row(site, plan.offsets[at], positions[at], :both_ways, below: link_step))
     } else {
-      out = Light { offset: offsets.outbound, green: site.green.outbound, facing: [:outbound] }
-      back = Light { offset: offsets.inbound, green: site.green.inbound, facing: [:inbound] }
-      far_end = short(positions[at].inbound)
-      rows.push(Row {
-        name: "{site.name} (out)",
-        distance: near_end,
-        scene: :signal(out),
-        below: lane,
-      })
-
-      rows.append(rows_along(lane, :lane))
-      rows.push(Row {
-        name: "{site.name} (in)",
-        distance: far_end,
-        scene: :signal(back),
-        below: link,
-      })
+      rows.push(signal_row(site, plan.offsets[at], positions[at], :outbound, below: lane_step))
+      rows.append(rows_along(lane_step, :lane))
+      rows.push(signal_row(site, plan.offsets[at], positions[at], :inbound, below: link_step))
     }
 
-    rows.append(rows_along(link, :open_road))
+    rows.append(rows_along(link_step, :open_road))
   }
 
   rows
+}
+
+fn signal_row(
+  site: Site,
+  offsets: Both<Int>,
+  positions: Both<Int>,
+  facing: Facing,
+  below: Step?,
+) -> Row {
+  proved require Span.of(offsets.get(facing.timed_as)) is not none
+
+  direction = facing.timed_as
+  Row {
+    name: site.name + facing.suffix,
+    distance: short(positions.get(direction)),
+    scene: :signal(Light {
+      offset: offsets.get(direction),
+      green: site.green.get(direction),
+      facing,
+    }),
+    below,
+  }
 }
 
 fn Step.new(stretch: Stretch, road_length: Int) -> Step {
