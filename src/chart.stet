@@ -19,7 +19,7 @@ type Column = Int where 0 <= it < columns
 
 type Scene = signal(Light) | lane | open_road
 
-// One row serves both of a plain signal's directions, if their offsets and greens are the same.
+// One row serves both of a plain signal's directions, if their greens are the same.
 table Facing | suffix: Str | timed_as: Direction {
   both_ways  | ""          | :outbound
   outbound   | " (out)"    | :outbound
@@ -48,23 +48,31 @@ pub fn draw(road: Road, plan: Plan) -> Text {
     widths: Both { outbound: plan.bands.outbound.width, inbound: plan.bands.inbound.width },
   }
 
-  // The outbound band runs down the rows, and the inbound one runs up them.
   rows = lay_out(road, plan)
-  downward = travel.clock_times(rows.map(row => row.below?.time(:outbound)), road.cycle)
-  upward = travel.clock_times(rows.reversed().map(row => row.below?.time(:inbound)), road.cycle)
-
-  var lines: List<List<Text>> = [["", "m", canvas.time_axis()]], notes = ""
-  for at, row in rows {
-    fronts = Both {
-      outbound: plan.bands.outbound.start + downward[at],
-      inbound: plan.bands.inbound.start + upward[rows.size - at],
-    }
-
-    lines.push([row.name, row.distance, canvas.cells(row.scene, fronts)])
-    if row.scene is :signal(light) { notes += canvas.note(row.name, light) }
+  var lines: List<List<Text>> = [["", "m", canvas.time_axis()]]
+  for at, fronts in band_fronts(road, plan, rows) {
+    lines.push([rows[at].name, rows[at].distance, canvas.cells(rows[at].scene, fronts)])
   }
 
-  "{unicode.format_table(lines, [:left, :right, :left])}\n{legend}\n{notes}"
+  "{unicode.format_table(lines, [:left, :right, :left])}\n{legend}\n{canvas.notes(rows)}"
+}
+
+// Returns the first whole tenth at which each band is at each row.
+fn band_fronts(road: Road, plan: Plan, rows: [Row]) -> List<Both<Int>> {
+  proved require is_on_the_clock(road, plan)
+  claim result.size == rows.size
+
+  // The outbound band drives the steps from the top down, and the inbound one from the bottom up.
+  // So the inbound times come out bottom first, and are turned around to match the rows.
+  steps_down = rows.map(row => row.below?.time(:outbound))
+  steps_up = rows.map(row => row.below?.time(:inbound)).reversed()
+  outbound = travel.clock_times(steps_down, road.cycle)
+  inbound = travel.clock_times(steps_up, road.cycle).reversed()
+
+  List.filled_by(rows.size, at => Both {
+    outbound: plan.bands.outbound.start + outbound[at],
+    inbound: plan.bands.inbound.start + inbound[at],
+  })
 }
 
 fn lay_out(road: Road, plan: Plan) -> List<Row> {
@@ -150,6 +158,16 @@ fn Canvas.is_green(self, column: Column, light: Light) -> Bool {
   @is_during(column, light.offset, light.green)
 }
 
+// Returns the lines that go under the legend.
+fn Canvas.notes(self, rows: [Row]) -> Text {
+  var lines = ""
+  for row in rows {
+    if row.scene is :signal(light) { lines += @note(row.name, light) }
+  }
+
+  lines
+}
+
 // Returns a line for a green or a red that falls in no column, and no text if both are drawn.
 fn Canvas.note(self, label: Str, light: Light) -> Text {
   var has_green = false, has_red = false
@@ -157,14 +175,19 @@ fn Canvas.note(self, label: Str, light: Light) -> Text {
     if @is_green(column, light) { has_green = true } else { has_red = true }
   }
 
-  if has_green and has_red { return "" }
   ends = green_end(light.offset, light.green, @cycle)
-  (color, from, until) = if has_red {
-    ("green", light.offset, ends)
-  } else {
-    ("red", ends, light.offset)
+  if not has_green {
+    return too_short_to_draw("green", label, from: light.offset, until: ends)
   }
 
+  if not has_red {
+    return too_short_to_draw("red", label, from: ends, until: light.offset)
+  }
+
+  ""
+}
+
+fn too_short_to_draw(color: Str, label: Str, from: Span, until: Span) -> Text {
   "Too short to draw: the {color} at {label}, from {fixed(from)} until {fixed(until)}.\n"
 }
 
@@ -181,7 +204,7 @@ fn framed(edge: Str, cell: fn(Column) -> Str) -> Text {
   row + edge
 }
 
-// `fronts` is the first whole tenth at which each band is at this row.
+// `fronts` is this row's entry in band_fronts.
 fn Canvas.cells(self, scene: Scene, fronts: Both<Int>) -> Text {
   match scene {
     :signal(light) => @signal_cells(light, fronts)
