@@ -1,20 +1,31 @@
 # greenwave
 
-Chooses the offsets for temporary traffic signals that share a cycle, so that the widest band of
-cars can drive the road in both directions without stopping. It prints the offsets, a chart of time
-against distance, and the signals that pinch each band. It [warns](#warnings) if a queue could back
-into a single lane, an all-red leaves too little for amber, or a band is too narrow to keep to. It
-can also choose the cycle from a range, and fit the greens to it. With `--csv`, it prints [just the
-settings, for a spreadsheet](#settings-for-a-spreadsheet).
+greenwave plans temporary traffic signals that stand along one road and repeat on the same cycle.
+You describe the road in a short text file. It works out when each signal should turn green, so that
+the widest *band* of cars can drive the whole road in both directions without stopping. Where the
+road narrows to a single lane, it never gives both directions a green at once, and never shortens
+the *all-red* that lets the lane clear. It can also choose the cycle and the greens for you.
 
-    stet build -o tmp/greenwave
-    tmp/greenwave examples/valley.road
+## Safety cautions
 
-With no file, it reads standard input. It exits with 0 for a plan, 1 if there's no two-way band, 2
-for bad input, and 3 if the answer or a warning can't be written. A closed pipe on standard output,
-as with `| head`, ends it with 141.
+Read these before you set any signal from a plan.
 
-## Describing a road
+- **Include amber in each all-red.** The command takes amber to last 3 s. A longer amber needs that
+  much more all-red, and gets no warning.
+- **Allow for slow cars in each all-red.** The plan assumes that every car keeps to the stated
+  speed, and takes no account of acceleration or of a car that's held up by a queue.
+- **A plan with no warning can still block a lane.** Long vehicles, or a queue that grows over
+  several cycles, can need more room than the command allows for.
+- **A fitted green can fill the road beyond its lane,** which leaves no margin for long vehicles.
+  Where you need one, give an ordinary `green`.
+- **Read the [warnings](#warnings), even when the exit code is 0.** With `--csv` they go to standard
+  error, so they aren't in the saved file.
+- **Check the table's distances against the road.** The proofs are about the road as the command
+  read it, and reading your file is mostly only tested.
+
+## Planning a road
+
+Describe the road from one end to the other. This one is examples/valley.road:
 
 ```
 # Resurfacing along the valley road, from west to east.
@@ -29,22 +40,10 @@ road: length 510 m, speed 30 mph
 single-lane Culvert: length 60 m, speed 30 km/h, green 28 s, all-red 11 s
 ```
 
-Give the cycle, and then the sites from one end to the other, with a `road` between each two.
+Then build the command, and give it the file. With no file, it reads standard input.
 
-- A `signal` stops both directions at one place, and turns green for both at once.
-- A `single-lane` has a signal at each end, and they take turns. Its `all-red` is the least time from
-  the end of a direction's green to the start of the opposing green. **Include any amber in it.** An
-  all-red that's too short to drive through the lane is refused, and a plan that leaves
-  [too little for amber](#amber) gets a warning.
-- A `speed`, `green`, `red` or `all-red` can be a pair, such as `22/20`. The first is *outbound*, in
-  the order of the file, and the second is *inbound*.
-- A number is digits, then perhaps a point and exactly one digit, and runs from 0.1 to 1000000. Any
-  other form, such as `1.200`, `1,200`, `.5` or `+30`, is refused. Speeds are in `km/h` or `mph`.
-
-An ordinary `green` is exactly as long as stated. To have the greens or the cycle worked out for you,
-see [Fitted greens](#fitted-greens) and [A range of cycles](#a-range-of-cycles).
-
-## Reading the plan
+    stet build -o tmp/greenwave
+    tmp/greenwave examples/valley.road
 
 ```
 Cycle: 80 s. Times are in seconds on the clock that the signals share.
@@ -103,112 +102,71 @@ The inbound band is 11.8 s wide, and passes Culvert from 29.0 until 40.8.
   Pinched at the back by:  Bridge
 ```
 
-A signal's *offset* is when it turns green. Set it to the tenth of a second. A signal *pinches* a
-band if it turns green less than 0.1 s before the first car, or stops being green less than 0.1 s
-after the last. The pinches show what limits the bands in this plan, but **lengthening one of those
-greens alone often widens nothing,** since another signal or the other direction may limit them just
-as much. Above, 2 s more of either green at Bridge leaves both bands as they are. You may have to
-lengthen several greens or move a site, so run the plan again after each change.
+The table has the settings. *Outbound* traffic meets the sites in the order of the file, and
+*inbound* traffic comes the other way. A signal's *offset* is when it turns green, and you should
+set it to the tenth of a second. Any time that a lane has to spare lengthens its all-reds, in
+whichever split suits the bands.
 
-Each column of the chart is one instant, so a short green or red can fall between two, and its row
-then looks always red, or never red. Each such row gets a line directly under the legend:
+In the chart, time runs across and distance runs down. Each column is one instant, so a short green
+or red can fall between two. A row that then looks always red, or never red, gets a line directly
+under the legend, such as `Too short to draw: the green at Pass (in), from 192.0 until 202.0.`
 
-```
-Too short to draw: the green at Pass (in), from 192.0 until 202.0.
-```
+The two bands have the largest possible total width, shared as evenly as the greens allow. Offsets
+and the edges of bands are whole tenths of a second, rounded so that a band is never overstated.
 
-The two bands have the largest possible total, shared as evenly as the greens allow. Driving times
-are exact fractions. Offsets and the edges of bands are whole tenths of a second, rounded so that a
-band is never overstated. The bands take no account of queues or acceleration.
+A signal *pinches* a band if it turns green less than 0.1 s before the first car, or stops being
+green less than 0.1 s after the last. Lengthening one such green alone often widens nothing, since
+another signal or the other direction may limit the bands just as much. You may have to lengthen
+several greens or move a site, so run the plan again after each change.
+
+The command exits with 0 for a plan, 1 if there's no two-way band, 2 for bad input, and 3 if the
+answer or a warning can't be written. A closed pipe on standard output, as with `| head`, gives 141.
+
+## Writing the file
+
+Give the cycle first, and then the sites in order, with a `road` between each two.
+
+- A `signal` stops both directions at one place, and turns green for both at once.
+- A `single-lane` has a signal at each end, and they take turns. Its `all-red` is the least time
+  from the end of a direction's green to the start of the opposing green. An all-red that's too
+  short to drive through the lane is refused.
+- An ordinary `green` is exactly as long as you state it.
+- A `speed`, `green`, `red` or `all-red` can be a pair, such as `22/20`, which gives outbound and
+  then inbound. Speeds are in `km/h` or `mph`.
+- A number is digits, then perhaps a point and exactly one digit, and runs from 0.1 to 1000000. Any
+  other form, such as `1.200`, `1,200`, `.5` or `+30`, is refused.
 
 ## Warnings
 
-A plan ends with any warnings, in one block. Queues come first, then amber, then bands. Each kind
-follows the order of the file, outbound before inbound. They change nothing else in the plan, and the
-exit code is still 0.
-
-### Queues
-
-Cars that leave a single lane may meet red at the next signal. If the road between can't hold them
-all, the last are still in the lane when the opposing signal turns green. Where that could happen,
-the plan has warnings, such as these for two lanes that are 20 m apart:
+A plan ends with any warnings, which change nothing else in it. Queues come first, then amber, and
+then bands. Each kind follows the order of the file, with outbound before inbound. They look like
+these:
 
 ```
 Warning: the outbound queue at Culvert could back into Bridge: it needs 72 m, and has 20 m.
-Warning: the inbound queue at Bridge could back into Culvert: it needs 84 m, and has 20 m.
-```
-
-The file gives no traffic volumes, so the rule is simple. A lane's green lets in a car every 2 s,
-rounded up to whole cars, and each waiting car takes 6 m. So a green of 24 s needs 72 m, and one of
-24.1 s needs 78 m. Each lane gets a warning for each direction in which the road that its cars leave
-on is shorter than that direction's green needs. An exact fit gets none. The next site may be a plain
-signal or another lane, and the offsets play no part. Cars that leave a plain signal, or the last
-site in their direction, get no warning.
-
-**Long vehicles, or a queue that grows over several cycles, can need more room than the rule says,**
-so a plan with no warning can still block a lane.
-
-If you get a warning, you can:
-
-- Shorten that green, which is the one at the lane that the queue backs into, in that direction.
-- Move the sites apart.
-- Run two close lanes as one, with a single `single-lane` that covers both and the road between.
-
-### Amber
-
-Amber is the first part of an all-red, and is taken to last 3 s. A car that enters a lane at the end
-of it still has to drive through. So each direction needs its driving time through the lane, rounded
-up to a tenth, plus 3 s. There's a warning wherever the table's `Then all-red` is shorter, as for a
-lane of 100 m at 36 km/h:
-
-```
-Warning: the outbound all-red at Bridge leaves too little for amber: it needs 13 s, and has 10 s.
-```
-
-**An amber that's longer than 3 s needs that much more all-red, and gets no warning.** Nor does a car
-that's slower than the stated speed.
-
-To end the warning, state an `all-red` of at least what it needs. A longer cycle may not do it, since
-spare time goes to fitted greens, or to whichever all-red suits the bands. Neither fitting nor the
-choice of cycle heeds amber.
-
-### Narrow bands
-
-No driver could keep to a band that's under 2 s wide, so each such band of the printed plan gets a
-warning:
-
-```
+Warning: the inbound all-red at Bridge leaves too little for amber: it needs 16.2 s, and has 15 s.
 Warning: the outbound band is only 0.1 s wide.
 ```
 
-Try another cycle, longer greens or other speeds. In a range, the largest share is chosen even if one
-of its bands is that narrow, so look down the list for a cycle that suits both directions.
+**A queue could back into a lane** if the cars that leave it meet red at the next site, and the road
+between can't hold them all. The command assumes that a lane's green lets in a car every 2 s,
+rounded up to whole cars, and that each waiting car takes 6 m. So a green of 24 s needs 72 m, and
+one of 24.1 s needs 78 m. Each lane gets a warning for each direction whose road is shorter than
+that, whatever the offsets are. Cars that leave a plain signal, or the last site, get none. To end
+the warning, shorten that green at the lane, move the sites apart, or cover two close lanes and the
+road between with one `single-lane`.
 
-## Fitted greens
+**An all-red leaves too little for amber** if the table's `Then all-red` is shorter than the time to
+drive through the lane, rounded up to a tenth, plus 3 s. Amber is the first part of an all-red, and
+a car that enters at the end of it still has to get out. To end the warning, state an `all-red` of
+at least what it needs. A longer cycle may not do it, since neither the fitted greens, the offsets
+nor the choice of cycle heed amber.
 
-```
-signal Mill Lane: red 44 s
-single-lane Bridge: length 110 m, speed 30 km/h, green at least 20/16 s, all-red 17 s
-```
+**A band is too narrow** to keep to if it's under 2 s wide. Try another cycle, longer greens or
+other speeds. A range may choose a cycle with such a band, so look down its list for one that suits
+both directions.
 
-Both forms take a number or a pair, and work with a single cycle or a range.
-
-A `signal` may give `red` in place of `green`, but not both. Its green is the cycle less that red.
-
-A `single-lane` may give `green at least`. The time that its stated greens and all-reds leave over in
-the cycle is rounded down to whole seconds, and shared in proportion to the two stated greens.
-Outbound's part is rounded up to a whole second, and inbound gets the rest. On a cycle of 120 s,
-Bridge has 50 s left over, and gets greens of 48/38 s.
-
-But a green grows only by as many whole seconds as the road beyond can hold, by the rule for queue
-warnings. One whose queue is already warned of doesn't grow, and one whose cars meet no further
-signal has no such limit. Seconds that one green can't take go to the other, within its own limit.
-Whatever remains lengthens the all-reds. **A fitted green can fill the road beyond,** which leaves
-no margin for long vehicles. Where you need one, give an ordinary `green`.
-
-`at least` is refused at a `signal`, and `red` at a `single-lane`.
-
-## A range of cycles
+## Letting the command choose the cycle and the greens
 
 This is examples/valley-range.road:
 
@@ -225,11 +183,8 @@ road: length 510 m, speed 30 mph
 single-lane Culvert: length 60 m, speed 30 km/h, green at least 12 s, all-red 11 s
 ```
 
-It tries 60, 65, 70 and so on, never passing 120. `cycle: 60 to 120 s, step 2 s` sets another step.
-The two ends may be equal. A range that runs backward or has more than 1,000 cycles is refused, and
-so is a step with no range.
-
-Each cycle is solved with its own fitted greens, and listed, with the outbound band's width first:
+The command tries 60, 65, 70 and so on, never passing 120. It lists each cycle with its outbound and
+inbound bands, and then prints the plan that you'd get by typing in the chosen cycle and its greens.
 
 ```
 Cycle 60 s: too short for Bridge.
@@ -248,25 +203,37 @@ Cycle 120 s: bands 22.8 and 22.7 s, share 18.9%. Chosen.
 ```
 
 A cycle's *share* is the total of the two widths, divided by twice the cycle. The largest share is
-chosen, and on a tie the shorter cycle. Shares are compared exactly, and printed rounded down to a
-tenth of a percent, so two that look the same may differ. A cycle with no band is listed as in
-`Cycle 70 s: no two-way band.`
+chosen, and on a tie the shorter cycle. Shares are compared exactly but printed rounded down, so two
+that look the same may differ. A cycle with no two-way band is listed as such, and if none has one,
+the "No two-way band" message takes the place of the plan.
 
 A cycle is *too short* for a lane whose stated greens and all-reds don't fit in it, and for a signal
-whose stated green or red isn't shorter than it. It's skipped, and the list names the first such site
-in the file. If even the longest cycle tried is too short, the file is refused at that site's line. A
-refused file gets no list.
+whose stated green or red isn't shorter than it. The list names the first such site. If even the
+longest cycle tried is too short, the file is refused at that site's line, and gets no list.
 
-After one empty line comes the chosen cycle's whole plan, with any warnings. It's just what you'd get
-by typing in that cycle and its fitted greens. If no cycle has a band, the "No two-way band" message
-comes there instead, and the exit code is 1. A single cycle, such as `cycle: 80 s`, gets no list.
+`cycle: 60 to 120 s, step 2 s` sets another step, and the two ends may be equal. A range that runs
+backward or has more than 1,000 cycles is refused, and so is a step with no range.
 
-## Settings for a spreadsheet
+There are two ways to have greens *fitted* to the cycle. Both also work with a single cycle, which
+gets no list.
+
+- Only a `signal` may give `red`, in place of `green`. Its green is the rest of the cycle.
+- Only a `single-lane` may give `green at least`, which covers both of its greens. The time that its
+  stated greens and all-reds leave over is rounded down to whole seconds, and shared in proportion
+  to the stated greens, with outbound's part rounded up. On a cycle of 120 s, Bridge has 50 s left
+  over, and gets greens of 48/38 s.
+
+A lane's green grows only by as many whole seconds as the road beyond can hold, by the rule for
+queues. One whose queue is already warned of doesn't grow, and one whose cars meet no further signal
+has no such limit. Seconds that one green can't take go to the other, within its own limit, and
+whatever remains lengthens the all-reds.
+
+## Saving the settings for a spreadsheet
+
+With `--csv`, before or after the file, standard output holds only the plan's table, with its cycle.
+For a range, that's the chosen cycle's table, with no list.
 
     tmp/greenwave --csv examples/valley.road > valley.csv
-
-With `--csv`, before or after the file, standard output holds the plan's table as comma-separated
-values, and nothing else:
 
 ```
 Signal,Traffic,At (m),Cycle,Offset,Green,Green ends,Then all-red
@@ -280,121 +247,58 @@ Culvert,outbound,1600,80,58.0,28.0,6.0,13.0
 Culvert,inbound,1660,80,19.0,28.0,47.0,11.0
 ```
 
-The rows and their figures are the table's, with the cycle added. For a range, they're the chosen
-cycle's. A plain signal's last field is empty. The text is UTF-8, and every line ends with LF.
+The text is UTF-8, and every line ends with LF. A name that holds a comma or a double quote goes
+inside double quotes, with each of its own doubled, and nothing else is quoted or changed. A
+spreadsheet may take a name such as `=A1` or `3-4` for a formula or a date, so import that column as
+text. Warnings and the "No two-way band" message go to standard error. A warning that can't be
+written makes the exit code 3, but a road with no band gives 1 even if its message is lost.
 
-A name that holds a comma or a double quote goes inside double quotes, with each of its own double
-quotes doubled. Nothing else is quoted or changed. A spreadsheet may take a name such as `=A1` or
-`3-4` for a formula or a date, so import that column as text.
+## What's proved, and what's only tested
 
-**Any [warnings](#warnings) go to standard error, so they aren't in the saved file.** The exit code
-is still 0, or 3 if a warning can't be written. If there's no two-way band, standard output is empty,
-the "No two-way band" message goes to standard error, and the exit code is 1. Bad input, and output
-that can't be written, are reported as they are without the option.
+The compiler proves the following, for every road. A *safe* plan is one in which each lane's greens
+take turns, with at least the stated all-reds between them, and each plain signal's two greens start
+together.
 
-## What's proved, and what's tested
-
-**The proofs are about the road as the command read it. Reading your file is mostly only tested,** so
-check the table's distances against the road.
-
-Below, a plan is *safe* if each lane's greens take turns, with at least the stated all-reds between
-them, and each plain signal's two greens start together.
-
-Proved of the road:
-
-- A number is accepted just when it's digits, then perhaps a point and exactly one digit, and is from
-  0.1 to 1000000. It then has the value that's written. Picking the numbers out of a line is only
-  tested.
-- A stretch's driving time is exactly the time in which a car at its stated speed covers its length,
-  in km/h or mph. The times to each signal add up without rounding.
-- A range is accepted just when it doesn't run backward and has at most 1,000 cycles. The cycles
-  tried are just those that its ends and its step give, shortest first.
-- A site's timings are accepted just when they fit in the longest cycle tried, and each all-red is
-  long enough to drive through the lane. A road can have up to 1,000,000,000 sites.
-
-Proved of the fitted greens, on every cycle that isn't too short:
-
-- An ordinary green is as stated, a signal that gives its red is green for the rest of the cycle, and
-  a `green at least` grows by just the seconds that the rule above gives it.
-- No stated green or all-red is shortened. A green that gets a queue warning is exactly as it was
-  stated, so fitting never causes one.
-- Stating the fitted greens as ordinary ones gives the same road on that cycle, and so the same plan.
-
-Proved of the choice of cycle:
-
-- No safe plan in whole tenths of a second, on any cycle tried and with that cycle's fitted greens,
-  has a larger share than the chosen plan. None on a shorter cycle has as large a share. If any of
-  them has a two-way band, a cycle is chosen. Other greens, or cycles between the steps, may do
+- **Every plan is safe.** Of two opposing cars that enter a lane on green, one is out before the
+  other goes in. Where there's no amber warning, that's also so of a car that enters up to 3 s after
+  its green. Both assume that it keeps to the stated speed.
+- **A car inside a band meets only green,** at the stated speeds. Driving times are added exactly.
+- **No safe plan in whole tenths of a second does better.** With the same cycle and greens, none has
+  a larger total width, or a wider narrower band. On the cycles tried, with their fitted greens,
+  none has a larger share, or as large a share on a shorter cycle. You're told that there's no
+  two-way band only if none of them has one. Other greens, or cycles between the steps, may do
   better.
+- **Greens are fitted by the rules above.** No stated green or all-red is shortened, and fitting
+  never causes a queue warning.
+- **The warnings are just those that are due,** with the right names, figures and order. It isn't
+  proved that real traffic keeps to a car every 2 s and 6 m a car.
+- **What's printed is the chosen plan, digit for digit.** That covers the list of cycles, the cells
+  of the table, the bands, the signals that pinch them and the rows of `--csv`. Those rows read back
+  with each name and figure in its column, so long as no name holds a line break.
+- **The exit codes 0, 1 and 3 mean what's said above.** Once its command line has been accepted, the
+  command exits with 2 unless it has read a road.
+- **A number, a range or a site's timings are accepted just when they keep the rules above.** A
+  number then has the value that's written, and a range tries just the cycles that it gives. Picking
+  them out of a line is only tested.
+- **No input makes the command crash or loop forever.** That doesn't cover running out of memory, or
+  waiting for input that never ends.
 
-Proved of the plan, for every road that's accepted:
+These things are only tested:
 
-- A lane's two greens never overlap, and at least the stated all-red follows each.
-- Of two opposing cars that enter a lane on green, one reaches the far end before the other goes in.
-  Where there's no amber warning, that's also so of a car that enters up to 3 s after its green.
-  Both assume that it keeps to the stated speed. **They don't cover a longer amber, or a car that's
-  slower or is held up by a queue,** so allow for those in the all-red.
-- A car at the stated speeds, at any instant inside a band, finds every signal green.
-- Among safe plans in whole tenths of a second, none has a larger total of the two widths, or a
-  wider narrower band. If any of them has a two-way band, the solver finds one.
+- Tests check that each name and number in the file ends up in the right place, that a good file is
+  accepted, and that a bad one gets the right message. They also check that typing in the chosen
+  cycle and its greens prints the same plan.
+- A script works out the chart and its `Too short to draw` lines afresh, in exact fractions, on
+  roads of up to 2,000 sites. It also reads back the table, whose columns a library lines up.
+- Stet's and Python's CSV readers read back the rows of `--csv`.
+- Tests check which band gets an odd tenth, and that a band is kept away from the edges of a green
+  where it has room.
+- Tests check the exit codes for `--help`, a wrong option and a closed pipe, which come from
+  libraries.
 
-Proved of what's printed:
+The time that a plan takes isn't proved. It grows with the square of the number of sites: 1,000 take
+well under a second, but allow about ten seconds for 10,000 lanes, or for 1,000 cycles on 1,000
+sites.
 
-- Once the command line has been accepted, the command returns 2 unless it has read a road. For a
-  road, it returns 3 just when writing the answer to standard output fails, or with `--csv`, writing
-  a warning to standard error.
-- Otherwise, without `--csv`, it returns 0, and has printed any list of cycles, the report of the
-  chosen plan and nothing else. Or it returns 1, and has printed any list and that there's no two-way
-  band, and no cycle tried has one in whole tenths of a second.
-- A range's list has a line for each cycle, in order. Each names the first site that doesn't fit, or
-  rightly says that there's no band, or gives that cycle's widths and share, digit for digit. Only
-  the chosen cycle is marked. A single cycle gets no list.
-- The table has a row for each signal and direction. Every cell has the right text, digit for digit,
-  under the right heading: the name, the direction, the distance, the offset, the green, when it
-  ends, and the all-red that follows. **The proof stops at the cells.** A library pads them into
-  columns, and that's only tested.
-- The cycle, and each band's width, first signal and times, are printed as the plan has them.
-- The signals that are listed as pinching a band are just those that do, and each edge has at least
-  one.
-- A plan ends with a warning for each lane and direction whose green lets in more cars than the road
-  beyond can hold, at a car every 2 s and 6 m a car, and for no other. It isn't proved that real
-  traffic keeps to those figures.
-- Next comes a warning for each `Then all-red` that's shorter than its driving time, rounded up, plus
-  3 s, and for no other. An all-red that's stated as at least that long never gets one.
-- Last comes a warning for each band that's under 2 s wide, and for no other.
-- The warnings have the right names, figures and order. With none, nothing is added.
-
-Proved of `--csv`, unless it returns 2 or 3 as above:
-
-- If a cycle tried has a two-way band, it prints just the header and the chosen plan's rows, writes
-  just that plan's warnings to standard error, and returns 0. If none has, it prints nothing, sends
-  the "No two-way band" message to standard error, and returns 1, even if that message is lost.
-- Each row has the cells of the same row of the full plan's table, digit for digit, and the cycle as
-  the heading writes it. A field is quoted just when it holds a comma or a double quote.
-- The text reads back as the header and two rows for each site, each with eight fields and the
-  site's name, by a plain CSV reader that's written out in the proof. That assumes that no name holds
-  a line break.
-
-It's also proved that no input makes the command crash or loop forever, in its own code or in the
-libraries that it calls. That doesn't cover running out of memory or waiting for input that never
-ends, and it doesn't say how long a road takes to solve. That grows with the square of the number of
-sites: 1,000 take well under a second, but allow about ten seconds for 10,000 lanes. A range solves
-each of its cycles, so 1,000 cycles on 1,000 sites take about ten seconds too.
-
-Only tested:
-
-- Reading the file: that each name and number ends up in the right place, that a good file is
-  accepted, and that a bad one is refused with the right message. Generated roads are written out and
-  read back.
-- That a file with the chosen cycle and greens typed in prints the same plan, since that depends on
-  reading it. A script fits the greens of drawn roads a second at a time, types in every cycle, and
-  compares the whole answer.
-- What the chart draws, and its lines for a green or a red that's too short to draw. A script works
-  out every row, axis label and such line afresh, in exact fractions, on roads of up to 2,000 sites,
-  and allows for no error.
-- The layout of the table. The same script reads every column back from the built program's output.
-- That other CSV readers agree. Stet's csv library reads back generated names. Python's reads back
-  the rows for every road and range that the scripts draw, and they're compared with the full plan's.
-- Which band gets an odd tenth, and that a band is placed away from the edges of a green where it
-  has room. On tiny roads, every other setting of each site is tried, and none pinches less.
-- The exit codes for `--help`, a wrong option and a closed pipe, which come from libraries.
+`stet prove --thorough` checks the proofs, and `stet test --thorough --scripts` runs the tests.
+NOTES.md has the rules that must always hold, and the finer ones that this page leaves out.

@@ -154,6 +154,19 @@ test "the examples get no warning" {
   })
 }
 
+const readme: [u8] = embed "../README.md"
+
+test "README.md shows the examples, and what the command prints for them" {
+  with_tool(() => {
+    list = run_command("", input: valley_range()).stdout.cut_text("\nCycle: ").0
+    plan = run_command("", input: valley()).stdout
+    rows = run_command("--csv", input: valley()).stdout
+    for shown in [valley(), plan, rows, valley_range(), list] {
+      expect readme.contains("```\n{shown}```\n")
+    }
+  })
+}
+
 test "a reader that goes away ends the tool with 141" {
   with_tool(() => {
     process = start_command(each("in", "in --csv"))
