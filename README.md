@@ -152,9 +152,9 @@ Warning: the outbound band is only 0.1 s wide.
 between can't hold them all. The command assumes that a lane's green lets in a car every 2 s,
 rounded up to whole cars, and that each waiting car takes 6 m. So a green of 24 s needs 72 m, and
 one of 24.1 s needs 78 m. Each lane gets a warning for each direction whose road is shorter than
-that, whatever the offsets are. Cars that leave a plain signal, or the last site, get none. To end
-the warning, shorten that green at the lane, move the sites apart, or cover two close lanes and the
-road between with one `single-lane`.
+that, whatever the offsets are. Cars that leave a plain signal, or the last site in their direction,
+get none. To end the warning, shorten that green at the lane, move the sites apart, or cover two
+close lanes and the road between with one `single-lane`.
 
 **An all-red leaves too little for amber** if the table's `Then all-red` is shorter than the time to
 drive through the lane, rounded up to a tenth, plus 3 s. Amber is the first part of an all-red, and
